@@ -1,0 +1,3 @@
+# behind
+
+Measures how far each reader of a rotated log is behind. See SPEC.md.

@@ -1,0 +1,40 @@
+// Lists the logs in a folder. It never opens one.
+import file_details
+import glob
+import io
+import unix { Metadata }
+import ./files { ByteCount, FileId, LogFile }
+
+// Sizes are added up in an Int, which only sparse files could overflow.
+pub data TooLarge {}
+
+pub fn describe(name: Str, details: Metadata) -> LogFile {
+  LogFile {
+    name,
+    id: FileId { device: details.device, inode: details.inode },
+    size: ByteCount.of(details.size) else panic("a file's size is never negative"),
+    modified: details.modified.moment(),
+  }
+}
+
+// As in a shell, only a pattern that starts with a dot matches a hidden name.
+pub fn is_selected(name: Str, pattern: Str) -> Bool {
+  (pattern.starts_with(".") or not name.starts_with(".")) and glob.matches_wildcard(pattern, name)
+}
+
+// Returns the regular files whose names match, following links. A file is listed once for each of
+// its names.
+pub fn list(folder: Path, pattern: Str) -> List<LogFile> {
+  var logs = List<LogFile>(), total = 0
+  for name in io.list_names(folder) {
+    if not is_selected(name, pattern) { continue }
+    path: Path = "{folder}/{name}"
+    details = file_details.metadata(path.any_links(), follow: true) else continue
+    if details.kind is not :file { continue }
+
+    total = total.checked_add(details.size) else fail TooLarge {}
+    logs.push(describe(name, details))
+  }
+
+  logs
+}
