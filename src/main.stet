@@ -4,6 +4,7 @@
 import cli
 import io
 import ./folder
+import ./generations { Trust }
 import ./report
 
 // Measuring never changes a file.
@@ -13,9 +14,12 @@ claim never uses files except [files.read]
 data Options {
   folder: cli.File,     // the log folder
   pattern: Text = "*",  // which names are generations, with * and ?
+  trust: Trust?,        // order the generations by their names alone, or their times alone
 }
 
-Options is cli.Cli { folder as "FOLDER", pattern as "--match PATTERN" }
+Options is cli.Cli {
+  folder as "FOLDER", pattern as "--match PATTERN", trust as "--trust"
+}
 
 data NoLogs {}
 
@@ -23,7 +27,8 @@ fn run(options: Options) -> u8 {
   logs = folder.list(options.folder.path(), options.pattern)
   if logs.is_empty() { fail NoLogs {} }
 
-  io.write_stdout(report.generation_table(logs.sorted_by(log => log.modified)))
+  history = generations.order(logs, options.trust)
+  io.write_stdout(report.generation_table(history.generations))
   0
 }
 

@@ -1,10 +1,8 @@
 // These tests run the real main on a simulated machine.
 import server/scenarios { CommandResult, main_host, run_command }
+import ./samples { start }
 
 fn with_machine(scene: fn()) { scenarios.run(main, autostart: false, scene) }
-
-// The simulated clock starts at 09:00 on this day.
-const start = Moment.from_seconds(1_803_891_600)
 
 fn write_log(name: Str, size: Size, age: Duration) {
   main_host().edit_disk(disk => {
@@ -21,7 +19,7 @@ test "generations are listed oldest first, without hidden files or folders" with
     write_log("archive/c", 1, 1h)
     expect run_command("logs") == CommandResult {
       stdout: """
-        GENERATION  BYTES  LAST WRITTEN
+        GENERATION  BYTES  LAST WRITTEN          STATUS
         b             300  2027-03-01T07:00:00Z
         a              20  2027-03-01T08:00:00Z
 

@@ -1,0 +1,131 @@
+// Puts the files of a rotated log in order, and says which places are in doubt.
+import ./files { FileId, LogFile }
+import ./names { Rank, Series }
+
+// The evidence to go by alone. Otherwise names give the order, and times have to agree with it.
+pub type Trust = names | times
+
+pub table Doubt | reason: Str {
+  other_name    | "not named like the others"
+  disputed      | "names and times disagree"
+  tie           | "tied with its neighbor"
+  empty         | "empty, so its time says little"
+}
+
+pub data Generation {
+  file: LogFile,
+  rank: Rank? = none,     // what its name says, if it's in the log's series
+  is_live: Bool = false,  // it has the name that the log has before it's rotated
+  doubt: Doubt? = none,
+}
+
+// The generations are oldest first, and no file is there twice.
+pub data History { generations: List<Generation>, series: Series? }
+
+pub fn order(logs: [LogFile], trust: Trust?) -> History {
+  series = main_series(logs)
+  unordered = without_aliases(logs.map(log => classify(log, series)))
+  if series is none or trust == :times {
+    return History { generations: order_by_times(unordered), series: none }
+  }
+
+  History { generations: order_by_names(unordered, checks_times: trust is none), series }
+}
+
+// The series that has the most files.
+fn main_series(logs: [LogFile]) -> Series? {
+  var counts = Map<Series, Int>()
+  for log in logs {
+    if names.parse(log.name) is some(parsed) { counts.increment(parsed.series) }
+  }
+
+  counts.entry_list().min_by(entry => (-entry.value, entry.key.live_name[..]))?.key
+}
+
+fn classify(file: LogFile, series: Series?) -> Generation {
+  if names.parse(file.name) is some(parsed) and parsed.series == series {
+    return Generation { file, rank: parsed.rank }
+  }
+
+  Generation { file, is_live: series?.live_name == file.name }
+}
+
+// Links can give a file several names. It counts once, under the one that says most.
+fn without_aliases(generations: [Generation]) -> List<Generation> {
+  var seen = Set<FileId>(), kept = List<Generation>()
+  for each in generations.sorted_by(each => (each.rank is none, not each.is_live)) {
+    if seen.add(each.file.id) { kept.push(each) }
+  }
+
+  kept
+}
+
+// The live file always comes last, since a writer may go on writing to the one before it until it's
+// told to reopen. For the same reason, an empty file's time only says when it was made.
+fn order_by_times(generations: [Generation]) -> List<Generation> {
+  var ordered =
+    generations.sorted_by(each => (each.is_live, each.file.modified, each.file.name[..]))
+  for edit each in ordered {
+    if each.file.size == 0 and not each.is_live { each.doubt = :empty }
+  }
+
+  doubt_ties(edit ordered, (a, b) => not b.is_live and a.file.modified == b.file.modified)
+  ordered
+}
+
+// A file outside the series may be a generation that someone renamed, so it's placed by its time.
+fn order_by_names(generations: [Generation], checks_times: Bool) -> List<Generation> {
+  var rotated = generations.filter(each => each.rank is not none)
+  rotated.sort_by(each => copy each.rank else [])
+  doubt_ties(edit rotated, (a, b) => a.rank == b.rank)
+  if checks_times { doubt_disputes(edit rotated) }
+
+  var strays = generations.filter(each => each.rank is none and not each.is_live)
+  strays.sort_by(each => each.file.modified)
+  for edit stray in strays { stray.doubt = :other_name }
+
+  var ordered = List<Generation>(), placed = 0
+  for each in rotated {
+    while placed < strays.size and strays[placed].file.modified < each.file.modified {
+      ordered.push(strays[placed])
+      placed += 1
+    }
+
+    ordered.push(each)
+  }
+
+  ordered.extend(strays[placed..])
+  ordered + generations.filter(each => each.is_live)
+}
+
+fn doubt_ties(edit ordered: [Generation], is_tie: fn(Generation, Generation) -> Bool) {
+  for at in 1..ordered.size {
+    if is_tie(ordered[at - 1], ordered[at]) {
+      ordered[at - 1].doubt = :tie
+      ordered[at].doubt = :tie
+    }
+  }
+}
+
+// Doubts both files of every pair whose times are in the opposite order to their names.
+fn doubt_disputes(edit rotated: [Generation]) {
+  var latest: Moment? = none
+  for edit each in rotated {
+    if each.file.size == 0 { continue }
+    if latest is some(time) and each.file.modified < time {
+      each.doubt = :disputed
+    } else {
+      latest = each.file.modified
+    }
+  }
+
+  var earliest: Moment? = none
+  for edit each in reverse rotated {
+    if each.file.size == 0 { continue }
+    if earliest is some(time) and each.file.modified > time {
+      each.doubt = :disputed
+    } else {
+      earliest = each.file.modified
+    }
+  }
+}

@@ -1,0 +1,90 @@
+import ./samples { log }
+
+// Lists the names in order, each with its doubt.
+fn summary(logs: [LogFile], trust: Trust? = none) -> Text {
+  order(logs, trust).generations
+    .map(each => {
+      if each.doubt is some(doubt) { "{each.file.name}:{doubt.name}" } else { each.file.name }
+    })
+    .join(" ")
+}
+
+test "numbers count backward and dates forward" {
+  expect summary([log("a", 1, 5, 0s), log("a.10.gz", 2, 5, 3h), log("a.9", 3, 5, 2h)])
+    == "a.10.gz a.9 a"
+  expect summary([
+    log("a.log", 1, 5, 0s),
+    log("a-20270102.log", 2, 5, 0s),
+    log("a-20270101.log", 3, 5, 0s),
+  ]) == "a-20270101.log a-20270102.log a.log"
+}
+
+test "a late write to a rotated file doesn't make it the newest" {
+  logs = [log("a", 1, 0, 1m), log("a.1", 2, 5, 0s)]
+  expect summary(logs, each(none, :names, :times)) == "a.1 a"
+}
+
+test "a quiet hour disputes nothing" {
+  expect summary([log("a.1", 1, 0, 61m), log("a.2", 2, 5, 60m)]) == "a.2 a.1"
+}
+
+test "names and times that disagree are in doubt until one is trusted" {
+  logs = [log("a.4", 1, 5, 4h), log("a.3", 2, 5, 1m), log("a.2", 3, 5, 2h), log("a.1", 4, 5, 1h)]
+  expect summary(logs) == "a.4 a.3:disputed a.2:disputed a.1:disputed"
+  expect summary(logs, :names) == "a.4 a.3 a.2 a.1"
+  expect summary(logs, :times) == "a.4 a.2 a.1 a.3"
+}
+
+test "a generation that was renamed by hand keeps its place" {
+  logs = [log("a", 1, 5, 0s), log("a.1", 2, 5, 1h), log("a.3", 3, 5, 3h), log("kept", 4, 5, 2h)]
+  expect summary(logs) == "a.3 kept:other_name a.1 a"
+  expect summary(logs, :times) == "a.3 kept a.1 a"
+}
+
+test "another log's files are in doubt" {
+  expect summary([log("a.1", 1, 5, 90m), log("b.1", 2, 5, 1h), log("b.2", 3, 5, 2h)])
+    == "b.2 a.1:other_name b.1"
+}
+
+test "a file and its unfinished compressed copy are tied" {
+  expect summary([log("a.2", 1, 5, 2h), log("a.2.gz", 2, 1, 0s)]) == "a.2:tie a.2.gz:tie"
+}
+
+test "names that say nothing are ordered by time" {
+  expect summary([log("w", 1, 5, 0s), log("x", 2, 0, 1m), log("y", 3, 5, 1h), log("z", 4, 5, 1h)])
+    == "y:tie z:tie x:empty w"
+}
+
+test "a file with two names counts once" {
+  expect summary([log("a", 1, 5, 0s), log("a-20270101", 1, 5, 0s), log("current", 1, 5, 0s)])
+    == "a-20270101"
+}
+
+table Name | text: Str {
+  live     | "a"
+  first    | "a.1"
+  second   | "a.2"
+  packed   | "a.2.gz"
+  third    | "a.3"
+  dated    | "a-20270101"
+  stray    | "notes"
+}
+
+type Few = Int where 0 <= it <= 4
+
+test "every file is listed once, and sure ones are in order of time" (
+  drawn: List<(Name, Few, Few, Few)>,
+  trust: Trust?,
+) {
+  var folder = Map<Text, LogFile>()
+  for (name, inode, size, hours) in drawn {
+    folder[name.text] = log(name.text, inode, size, 1h * hours)
+  }
+
+  ordered = order(folder.values(), trust).generations
+  ids = Set.of(folder.values().map(file => file.id))
+  expect ordered.size == ids.size and Set.of(ordered.map(each => each.file.id)) == ids
+
+  sure = ordered.filter(each => each.doubt is none and each.file.size > 0 and not each.is_live)
+  expect trust == :names or sure.map(each => each.file.modified).is_sorted()
+}
