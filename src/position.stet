@@ -1,0 +1,93 @@
+// Works out where a reader is among the generations, and how much it has left to read.
+import ./files { ByteCount, FileId, LogFile }
+import ./generations { Generation, History }
+
+// A descriptor that a reader has open for reading.
+pub data OpenLog { id: FileId, offset: ByteCount }
+
+// Where one open log stands. The first `earlier` generations come before it, and those from
+// `later_from` on come after it.
+pub data Place { file: LogFile, offset: ByteCount, earlier: Size, later_from: Size, is_sure: Bool }
+
+pub table Unknown | reason: Str {
+  no_log_open     | "it has no log open"
+  cut_short       | "its offset is past the end of a log that was cut short"
+  not_running     | "there's no such process"
+  denied          | "only its own user or root may look at it"
+  unreadable      | "its descriptors couldn't be read"
+}
+
+pub type Position = known(place: Place, backlog: Int) | unknown(Unknown)
+
+pub fn locate(history: History, open_logs: [OpenLog]) -> Position {
+  // A reader with no log open is never taken to be anywhere.
+  claim if open_logs.is_empty() { result == :unknown(:no_log_open) }
+
+  position_among(history.generations, open_logs.filter_map(open => place_of(history, open)))
+}
+
+pub fn place_of(history: History, open: OpenLog) -> Place? {
+  // A log is known by its device and inode, whatever it's called now.
+  claim (result is not none) == history.generations.any(each => each.file.id == open.id)
+  claim if result is some(place) {
+    place.file.id == open.id
+      and place.offset == open.offset
+      and place.earlier < history.generations.size
+      and place.file == history.generations[place.earlier].file
+      and place.later_from == place.earlier + 1
+  }
+
+  at = try history.generations.find_where(each => each.file.id == open.id)
+  found = history.generations[at]
+  Place {
+    file: found.file,
+    offset: open.offset,
+    earlier: at,
+    later_from: at + 1,
+    is_sure: found.doubt is none,
+  }
+}
+
+fn position_among(generations: [Generation], places: [Place]) -> Position {
+  claim (result == :unknown(:no_log_open)) == places.is_empty()
+  claim if not places.is_empty() and places.all(place => place.offset <= place.file.size) {
+    result is :known(_, _)
+  }
+
+  // The backlog is the rest of the current file plus every later generation.
+  claim if result is :known(place, backlog) {
+    places.has(place)
+      and place.offset <= place.file.size
+      and backlog
+        == place.file.size
+          - place.offset
+          + generations[place.later_from..].sum(each => each.file.size)
+  }
+
+  // A reader is never put beyond a log that it has open and hasn't finished.
+  claim if result is :known(place, _) {
+    every other in places {
+      if other.offset != other.file.size { place.earlier <= other.earlier }
+    }
+  }
+
+  place = places.min_by(place => (is_left_behind(place, places), place.sort_key()))
+    else return :unknown(:no_log_open)
+  if place.offset > place.file.size { return :unknown(:cut_short) }
+
+  :known(place, backlog_from(generations, place))
+}
+
+pub fn backlog_from(generations: [Generation], place: Place) -> Int {
+  var backlog = place.file.size - place.offset
+  for later in generations[place.later_from..] { backlog += later.file.size }
+  backlog
+}
+
+fn Place.sort_key(self) -> (Int, Int) { (@earlier, @offset) }
+
+// Some readers keep old logs open. One counts as left behind if it was read to its end, and the
+// very next one is open too.
+fn is_left_behind(place: Place, places: [Place]) -> Bool {
+  place.offset == place.file.size and places.any(other => other.earlier == place.later_from)
+}

@@ -1,0 +1,68 @@
+import ./samples { four_logs, log, open_log }
+
+fn summary(open_logs: [OpenLog], logs: [LogFile] = four_logs()) -> Text {
+  match locate(generations.order(logs, none), open_logs) {
+    :known(place, backlog) => "{place.file.name} {backlog}"
+    :unknown(why) => why.name
+  }
+}
+
+test "the backlog is the rest of the file and every later one" {
+  expect summary([open_log(1, 0)]) == "a.3 1234"
+  expect summary([open_log(2, 100)]) == "a.2 134"
+  expect summary([open_log(2, 200)]) == "a.2 34"
+  expect summary([open_log(4, 4)]) == "a 0"
+}
+
+test "a reader with no log open has an unknown position" {
+  expect summary([]) == "no_log_open"
+  expect summary([open_log(9, 0)]) == "no_log_open"
+  expect summary([OpenLog { id: FileId { device: 2, inode: 1 }, offset: 0 }]) == "no_log_open"
+}
+
+test "an offset past the end says nothing about what's left" {
+  expect summary([open_log(4, 5)]) == "cut_short"
+}
+
+test "with several logs open, the reader is at the earliest that it hasn't left" {
+  expect summary([open_log(4, 4), open_log(2, 100)]) == "a.2 134"
+  expect summary([open_log(3, 20), open_log(3, 10)]) == "a.1 24"
+  expect summary([open_log(2, 200), open_log(3, 30), open_log(4, 1)]) == "a 3"
+  expect summary([open_log(2, 200), open_log(4, 1)]) == "a.2 34"
+}
+
+table Naming  | of: fn(Int, Int) -> Text {
+  numbered    | numbered_name
+  dated       | dated_name
+  unrelated   | unrelated_name
+  one_by_hand | name_with_one_by_hand
+}
+
+fn numbered_name(at: Int, count: Int) -> Text {
+  if at == count - 1 { "a" } else { "a.{count - 1 - at}" }
+}
+
+fn dated_name(at: Int, _count: Int) -> Text { "a-2027-01-01-{at}.log" }
+fn unrelated_name(at: Int, _count: Int) -> Text { "x{at * 37 % 11}y{at}" }
+
+fn name_with_one_by_hand(at: Int, count: Int) -> Text {
+  if at == count / 2 { "kept" } else { numbered_name(at, count) }
+}
+
+test "the backlog is the bytes after the reader's, whatever the files are called" (
+  sizes: List<u16>,
+  chosen: u8,
+  read_so_far: u16,
+  naming: Naming,
+) {
+  if sizes.is_empty() { return }
+  at = Int(chosen) % sizes.size
+  offset = min(read_so_far, sizes[at])
+  name_of = naming.of
+  logs =
+    List.filled_by(sizes.size, i => log(name_of(i, sizes.size), i, sizes[i], 1h * (sizes.size - i)))
+
+  history = generations.order(logs.sorted_by(file => file.name[..]), none)
+  unread = sizes.sum(size => Int(size)) - sizes[..at].sum(size => Int(size)) - offset
+  expect locate(history, [open_log(at, offset)]) is :known(_, backlog) and backlog == unread
+}
