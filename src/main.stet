@@ -1,10 +1,12 @@
-// behind FOLDER
+// behind FOLDER PID...
 //
-// Lists the generations of the log in FOLDER, oldest first.
+// Says how far each of the processes is behind in reading the rotated log in FOLDER.
 import cli
 import io
 import ./folder
 import ./generations { Trust }
+import ./look
+import ./proc { Pid }
 import ./report
 
 // Measuring never changes a file.
@@ -13,32 +15,40 @@ claim never uses files except [files.read]
 // Measures how far each reader of a rotated log is behind.
 data Options {
   folder: cli.File,     // the log folder
+  pids: Pids,           // the process number of each reader
   pattern: Text = "*",  // which names are generations, with * and ?
   trust: Trust?,        // order the generations by their names alone, or their times alone
 }
 
 Options is cli.Cli {
-  folder as "FOLDER", pattern as "--match PATTERN", trust as "--trust"
+  folder as "FOLDER", pids as "PID", pattern as "--match PATTERN", trust as "--trust"
 }
 
-data NoLogs {}
+type Pids = List<Pid> where it.size > 0
+
+const all_is_known = 0
+const cannot_measure = 2
+const something_is_unknown = 3
 
 fn run(options: Options) -> u8 {
-  logs = folder.list(options.folder.path(), options.pattern)
-  if logs.is_empty() { fail NoLogs {} }
+  pids = Set.of(options.pids).keys()
+  seen = look.take_look(options.folder.path(), options.pattern, options.trust, pids)
+  io.write_stdout(report.text(seen))
 
-  history = generations.order(logs, options.trust)
-  io.write_stdout(report.generation_table(history.generations))
-  0
+  if seen.readers.any(reader => reader.position is :unknown(_)) {
+    something_is_unknown
+  } else {
+    all_is_known
+  }
 }
 
 fn main() -> u8 {
   options = cli.read<Options>("behind") catch e { return cli.report(e) }
   run(options) catch failure {
     match failure {
-      io.Error(e) => io.report(2, "behind: {e}")
-      NoLogs(_) => io.report(2, "behind: found no logs in {options.folder}")
-      folder.TooLarge(_) => io.report(2, "behind: the logs add up to 8 EiB or more")
+      io.Error(e) => io.report(cannot_measure, "behind: {e}")
+      look.NoLogs(_) => io.report(cannot_measure, "behind: found no logs in {options.folder}")
+      folder.TooLarge(_) => io.report(cannot_measure, "behind: the logs add up to 8 EiB or more")
     }
   }
 }

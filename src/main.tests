@@ -1,8 +1,18 @@
-// These tests run the real main on a simulated machine.
-import server/scenarios { CommandResult, main_host, run_command }
+// These tests run the real main on a simulated machine, with a /proc that they fill in.
+import file_details
+import server/scenarios { CommandResult, main_host, run_command, write_file }
 import ./samples { start }
 
-fn with_machine(scene: fn()) { scenarios.run(main, autostart: false, scene) }
+// The folder starts with four hourly generations.
+fn with_machine(scene: fn()) {
+  scenarios.run(main, autostart: false, () => {
+    write_log("a.3", 1000, 150m)
+    write_log("a.2", 200, 90m)
+    write_log("a.1", 30, 30m)
+    write_log("a", 4, 0s)
+    scene()
+  })
+}
 
 fn write_log(name: Str, size: Size, age: Duration) {
   main_host().edit_disk(disk => {
@@ -11,29 +21,97 @@ fn write_log(name: Str, size: Size, age: Duration) {
   })
 }
 
-test "generations are listed oldest first, without hidden files or folders" with scenarios {
+fn start_process(pid: Int, started: Int = 1) {
+  write_file("/proc/{pid}/stat", "{pid} (importer) S{" 0".repeat(18)} {started} 0\n")
+  write_file("/proc/{pid}/fd/0", "")
+}
+
+fn seek(pid: Int, offset: Int, flags: Str = "0100000") {
+  write_file("/proc/{pid}/fdinfo/3", "pos:\t{offset}\nflags:\t{flags}\n")
+}
+
+// A hard link follows the file when it's renamed, as a real descriptor does.
+fn start_reader(pid: Int, name: Str, offset: Int) {
+  start_process(pid)
+  seek(pid, offset)
+  main_host().edit_disk(disk => {
+    with Fs, Disk, FileInfo, FileControl = edit disk {
+      file_details.make_hard_link("logs/{name}", "/proc/{pid}/fd/3") catch e { panic("{e}") }
+    }
+  })
+}
+
+// The output's line that starts with this word, with single spaces between its columns.
+fn line_of(result: CommandResult, first_word: Str) -> Text {
+  line = result.stdout.lines().first_where(line => line.words().first() == first_word)
+  (line else "").words().list().join(" ")
+}
+
+test "the report lists the generations and each reader's backlog" with scenarios {
   with_machine(() => {
-    write_log("b", 300, 2h)
-    write_log("a", 20, 1h)
     write_log(".hidden", 1, 1h)
-    write_log("archive/c", 1, 1h)
-    expect run_command("logs") == CommandResult {
+    write_log("archive/a.4", 1, 4h)
+    start_reader(11, "a.2", 100)
+    start_reader(12, "a", 4)
+    expect run_command("logs 11 12 11") == CommandResult {
       stdout: """
         GENERATION  BYTES  LAST WRITTEN          STATUS
-        b             300  2027-03-01T07:00:00Z
-        a              20  2027-03-01T08:00:00Z
+        a.3          1000  2027-03-01T06:30:00Z
+        a.2           200  2027-03-01T07:30:00Z
+        a.1            30  2027-03-01T08:30:00Z
+        a               4  2027-03-01T09:00:00Z
+
+        PID  NAME      FILE  OFFSET  BACKLOG  STATUS
+        11   importer  a.2      100      134
+        12   importer  a          4        0
 
         """,
     }
   })
 }
 
+test "a reader that can't be placed has an unknown position, and says why" with scenarios {
+  with_machine(() => {
+    start_process(11)
+    start_reader(12, "a", 4)
+    seek(12, 4, flags: "0102001")
+    start_reader(13, "a", 4)
+    main_host().edit_disk(disk => { disk.denied = ["/proc/13/fd"] })
+    start_reader(14, "a", 4)
+    write_file("/proc/14/fdinfo/3", "nonsense")
+
+    result = run_command("logs 11 12 13 14 15")
+    expect result.exit_code == 3
+    expect line_of(result, "11") == "11 importer ? ? ? position unknown: it has no log open"
+    expect line_of(result, "12") == "12 importer ? ? ? position unknown: it has no log open"
+    expect line_of(result, "13")
+      == "13 ? ? ? ? position unknown: only its own user or root may look at it"
+    expect line_of(result, "14") == "14 ? ? ? ? position unknown: its descriptors couldn't be read"
+    expect line_of(result, "15") == "15 ? ? ? ? position unknown: there's no such process"
+  })
+}
+
+test "--match leaves other files out" with scenarios {
+  with_machine(() => {
+    write_log("notes", 5000, 1m)
+    start_reader(11, "a.1", 0)
+    expect line_of(run_command("logs 11"), "11").starts_with("11 importer a.1 0 5034")
+    expect line_of(run_command("logs 11 --match a*"), "11").starts_with("11 importer a.1 0 34")
+  })
+}
+
 test "a folder that's missing or has no logs is an error" with scenarios {
   with_machine(() => {
-    write_log("a", 1, 1h)
-    expect run_command("nowhere")
+    expect run_command("nowhere 11")
       == CommandResult { exit_code: 2, stderr: "behind: \"nowhere\": no such file or folder\n" }
-    expect run_command("logs --match b*")
+    expect run_command("logs 11 --match b*")
       == CommandResult { exit_code: 2, stderr: "behind: found no logs in logs\n" }
+  })
+}
+
+test "a wrong command line is refused" with scenarios {
+  with_machine(() => {
+    result = run_command(each("logs", "logs 0", "logs self", "logs 11 --trust luck"))
+    expect result.exit_code == 2 and result.stdout == ""
   })
 }

@@ -1,0 +1,23 @@
+const fields = "S 1 1 1 0 -1 4194304 143 0 1 0 0 0 0 0 20 0 1 0 33540 2990080 400\n"
+
+test parse_stat {
+  "12 (importer) {fields}"  => Process { name: "importer", started: 33540 }
+  "12 (a) S 1 (b) {fields}" => Process { name: "a) S 1 (b", started: 33540 }
+  "12 (importer) S 1"       => none
+  ""                        => none
+}
+
+test parse_info {
+  "pos:\t5000000000\nflags:\t0100002\nmnt_id:\t32\n" => Info { offset: 5_000_000_000, flags: 0o100002 }
+  "pos:\t-1\nflags:\t0\n"                            => none
+  "pos:\t1\n"                                        => none
+}
+
+test is_reading {
+  0o2100000  => true
+  0o100002   => true
+  0o102000   => true
+  0o100001   => false
+  0o102002   => false
+  0o10000000 => false
+}
