@@ -1,0 +1,72 @@
+#!/usr/bin/env python3
+"""Checks the built program against the real /proc, with readers that stand still."""
+import os
+import sys
+
+sys.dont_write_bytecode = True
+from rig import Report, at, four_logs, holding, write_log
+
+NO_LOG = "? ? ? position unknown: it has no log open"
+
+
+def renaming_changes_no_backlog(logs):
+    with holding(at(f"{logs}/a.2", 100)) as reader:
+        Report(logs, [reader]).expect(reader, "a.2 100 134")
+
+        for old, new in [("a.3", "a.4"), ("a.2", "a.3"), ("a.1", "a.2"), ("a", "a.1")]:
+            os.rename(f"{logs}/{old}", f"{logs}/{new}")
+        write_log(f"{logs}/a", 0, 0)
+        Report(logs, [reader]).expect(reader, "a.3 100 134")
+
+        os.rename(f"{logs}/a.2", f"{logs}/kept")
+        Report(logs, [reader]).expect(reader, "a.3 100 134")
+        assert os.lseek(reader.descriptors[0], 0, os.SEEK_CUR) == 100
+
+
+def only_reading_a_log_counts(logs):
+    write_log("elsewhere/a", 4, 0)
+    with holding(
+        at(f"{logs}/a", 4, os.O_WRONLY),
+        at(f"{logs}/a", 4, os.O_RDWR | os.O_APPEND),
+        at(f"{logs}/a", 0, os.O_PATH),
+        at(logs, 0),
+        at("elsewhere/a", 4),
+    ) as reader:
+        report = Report(logs, [reader])
+        report.expect(reader, NO_LOG)
+        assert report.exit_code == 3
+
+
+def links_lead_to_the_same_log(logs):
+    os.symlink("a", f"{logs}/current")
+    os.symlink("nothing", f"{logs}/dangling")
+    os.mkfifo(f"{logs}/pipe")
+    os.symlink(logs, "linked")
+    os.link(f"{logs}/a.1", "hard")
+    with holding(at("hard", 10)) as reader:
+        Report("linked", [reader]).expect(reader, "a.1 10 24")
+
+
+def truncation_loses_the_position(logs):
+    with holding(at(f"{logs}/a", 4)) as reader:
+        os.truncate(f"{logs}/a", 0)
+        Report(logs, [reader]).expect(reader, "? ? ? position unknown: its offset is past the end")
+
+
+def odd_names_are_safe_to_print(logs):
+    write_log(f"{logs}/odd\n\x1b[2J\udcff", 50, 60)
+    with holding(at(f"{logs}/a.1", 0)) as reader:
+        report = Report(logs, [reader])
+        report.expect(reader, "a.1 0 84")
+        assert "\x1b" not in report.text and "odd\n" not in report.text
+
+
+for check in [
+    renaming_changes_no_backlog,
+    only_reading_a_log_counts,
+    links_lead_to_the_same_log,
+    truncation_loses_the_position,
+    odd_names_are_safe_to_print,
+]:
+    four_logs(check.__name__)
+    check(check.__name__)
