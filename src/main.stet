@@ -3,6 +3,7 @@
 // Says how far each of the processes is behind in reading the rotated log in FOLDER.
 import cli
 import io
+import ./findings
 import ./folder
 import ./generations { Trust }
 import ./look
@@ -33,7 +34,7 @@ const something_is_unknown = 3
 fn run(options: Options) -> u8 {
   pids = Set.of(options.pids).keys()
   seen = look.take_look(options.folder.path(), options.pattern, options.trust, pids)
-  io.write_stdout(report.text(seen))
+  io.write_stdout(report.text(findings.of(seen)))
 
   if seen.readers.any(reader => reader.position is :unknown(_)) {
     something_is_unknown

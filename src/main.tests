@@ -56,7 +56,7 @@ test "the report lists the generations and each reader's backlog" with scenarios
     expect run_command("logs 11 12 11") == CommandResult {
       stdout: """
         GENERATION  BYTES  LAST WRITTEN          STATUS
-        a.3          1000  2027-03-01T06:30:00Z
+        a.3          1000  2027-03-01T06:30:00Z  passed
         a.2           200  2027-03-01T07:30:00Z
         a.1            30  2027-03-01T08:30:00Z
         a               4  2027-03-01T09:00:00Z
@@ -64,6 +64,8 @@ test "the report lists the generations and each reader's backlog" with scenarios
         PID  NAME      FILE  OFFSET  BACKLOG  STATUS
         11   importer  a.2      100      134
         12   importer  a          4        0
+
+        Passed by every reader: 1 generation, 1,000 bytes.
 
         """,
     }
@@ -88,6 +90,29 @@ test "a reader that can't be placed has an unknown position, and says why" with 
       == "13 ? ? ? ? position unknown: only its own user or root may look at it"
     expect line_of(result, "14") == "14 ? ? ? ? position unknown: its descriptors couldn't be read"
     expect line_of(result, "15") == "15 ? ? ? ? position unknown: there's no such process"
+  })
+}
+
+test "one reader that wasn't seen keeps every generation from being passed" with scenarios {
+  with_machine(() => {
+    start_reader(11, "a", 4)
+    start_process(12)
+    expect run_command("logs 11").stdout.count("  passed\n") == 3
+
+    report = run_command("logs 11 {each(12, 13)}").stdout
+    expect report.count("  passed\n") == 0 and report.contains("Nothing is listed as passed")
+  })
+}
+
+test "--trust settles an order that's in doubt" with scenarios {
+  with_machine(() => {
+    write_log("a.3", 1000, 1m)
+    start_reader(11, "a.1", 0)
+    doubted = run_command("logs 11")
+    expect line_of(doubted, "a.3").ends_with("Z place in doubt: names and times disagree")
+    expect line_of(doubted, "Nothing").ends_with("11 is in a file whose place is in doubt.")
+    expect line_of(run_command("logs 11 --trust names"), "a.3").ends_with("Z passed")
+    expect line_of(run_command("logs 11 --trust times"), "a.3").ends_with("Z")
   })
 }
 

@@ -16,7 +16,9 @@ def renaming_changes_no_backlog(logs):
         for old, new in [("a.3", "a.4"), ("a.2", "a.3"), ("a.1", "a.2"), ("a", "a.1")]:
             os.rename(f"{logs}/{old}", f"{logs}/{new}")
         write_log(f"{logs}/a", 0, 0)
-        Report(logs, [reader]).expect(reader, "a.3 100 134")
+        report = Report(logs, [reader])
+        report.expect(reader, "a.3 100 134")
+        assert report.passed() == ["a.4"], report.text
 
         os.rename(f"{logs}/a.2", f"{logs}/kept")
         Report(logs, [reader]).expect(reader, "a.3 100 134")

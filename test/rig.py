@@ -62,5 +62,8 @@ class Report:
         """The reader's line, from its file on."""
         return " ".join(next(row for row in self.rows if row[0] == str(reader.pid))[2:])
 
+    def passed(self):
+        return [row[0] for row in self.rows if row[3:] == ["passed"]]
+
     def expect(self, reader, start):
         assert (self.row(reader) + " ").startswith(start + " "), f"expected {start}:\n{self.text}"

@@ -1,0 +1,39 @@
+// Decides which generations every reader has passed.
+import ./generations { Generation }
+import ./position { Position }
+
+// Returns, for each generation, whether it's passed. There's a position for each named reader.
+pub fn find(generations: [Generation], positions: [Position]) -> List<Bool> {
+  claim result.size == generations.size
+
+  // A generation is passed only when every reader was seen beyond it.
+  claim every at, is_passed in result {
+    if is_passed {
+      not positions.is_empty()
+        and every each in positions { each is :known(place, _) and at < place.earlier }
+    }
+  }
+
+  // The log that may still be written to is never passed, and nor is one whose place is in doubt.
+  claim every at, is_passed in result {
+    if is_passed { at < generations.size - 1 and generations[at].doubt is none }
+  }
+
+  // Any other generation is passed once every reader is surely beyond it.
+  claim every at in 0..generations.size - 1 {
+    if generations[at].doubt is none and not positions.is_empty() and every each in positions {
+      each is :known(place, _) and place.is_sure and at < place.earlier
+    } {
+      result[at]
+    }
+  }
+
+  slowest = positions.map(each => count_surely_passed(each)).min() else 0
+  end = min(slowest, generations.size - 1)
+  List.filled_by(generations.size, at => at < end and generations[at].doubt is none)
+}
+
+// A reader whose own file can't be placed for sure isn't known to be beyond anything.
+fn count_surely_passed(position: Position) -> Size {
+  if position is :known(place, _) and place.is_sure { place.earlier } else { 0 }
+}
