@@ -8,10 +8,14 @@ import ./files { ByteCount, FileId, LogFile }
 // Sizes are added up in an Int, which only sparse files could overflow.
 pub data TooLarge {}
 
+pub fn id_of(details: Metadata) -> FileId {
+  FileId { device: details.device, inode: details.inode }
+}
+
 pub fn describe(name: Str, details: Metadata) -> LogFile {
   LogFile {
     name,
-    id: FileId { device: details.device, inode: details.inode },
+    id: id_of(details),
     size: ByteCount.of(details.size) else panic("a file's size is never negative"),
     modified: details.modified.moment(),
   }
@@ -37,4 +41,10 @@ pub fn list(folder: Path, pattern: Str) -> List<LogFile> {
   }
 
   logs
+}
+
+// Returns the folder's identity, and its absolute path with no links in it.
+pub fn identify(folder: Path) -> (FileId, Text) {
+  details = file_details.metadata(folder, follow: true) else fail io.error(folder, :missing)
+  (id_of(details), io.real_path(folder))
 }

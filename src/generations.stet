@@ -129,3 +129,41 @@ fn doubt_disputes(edit rotated: [Generation]) {
     }
   }
 }
+
+// Where a removed log used to be. The first `earlier` generations come before it, and those from
+// `later_from` on come after it. One in between is its compressed copy.
+pub data Gap { earlier: Size, later_from: Size, is_sure: Bool }
+
+// The name that it had last may be several rotations old, so it's placed by its time.
+pub fn History.gap_of(self, removed: LogFile) -> Gap {
+  claim result.earlier <= result.later_from <= @generations.size
+
+  if @generations.find_where(each => is_compressed_copy(each.file, removed)) is some(at) {
+    return Gap { earlier: at, later_from: at + 1, is_sure: @surely_follows(removed, at) }
+  }
+
+  last_earlier = @generations.find_last_where(each => {
+    not each.is_live and each.file.size > 0 and each.file.modified < removed.modified
+  })
+
+  earlier = if last_earlier is some(at) { at + 1 } else { 0 }
+  Gap { earlier, later_from: earlier, is_sure: @surely_follows(removed, earlier) }
+}
+
+// Compressors keep a file's time, though some only to the second.
+fn is_compressed_copy(file: LogFile, original: LogFile) -> Bool {
+  names.is_compressed(file.name)
+    and (file.modified == original.modified or file.modified == original.modified.round_down(1s))
+}
+
+// Whether names and times both put the removed log after the first `count` generations. Rotation
+// only ever lowers a rank, so an old name still ranks above theirs.
+fn History.surely_follows(self, removed: LogFile, count: Size) -> Bool {
+  named = classify(removed, @series)
+  if @series is not none and named.rank is none and not named.is_live { return false }
+
+  @generations[..count].all(each => {
+    (each.file.size == 0 or each.file.modified < removed.modified)
+      and not (each.rank is some(rank) and named.rank is some(own) and rank >= own)
+  })
+}

@@ -1,10 +1,9 @@
 // Takes one look at the log folder and its readers.
 import io
-import ./files { FileId }
 import ./folder
 import ./generations { History, Trust }
 import ./position { OpenLog, Position, Unknown }
-import ./proc { Pid, Process }
+import ./proc { Pid, Process, Wanted }
 
 pub data Reader { pid: Pid, process: Process?, position: Position }
 
@@ -16,8 +15,11 @@ pub data NoLogs {}
 type Sighting = seen(Process, List<OpenLog>) | missed(Unknown)
 
 pub fn take_look(log_folder: Path, pattern: Str, trust: Trust?, pids: [Pid]) -> Look {
-  ids = Set.of(folder.list(log_folder, pattern).map(log => log.id))
-  sightings = pids.map(pid => (pid, sight(pid, ids)))
+  (folder_id, folder_path) = folder.identify(log_folder)
+  ids = folder.list(log_folder, pattern).map(log => log.id)
+  devices = Set.of((ids + [folder_id]).map(id => id.device))
+  wanted = Wanted { logs: Set.of(ids), devices, folder: folder_id, folder_path, pattern }
+  sightings = pids.map(pid => (pid, sight(pid, wanted)))
 
   // Sizes are read after offsets. Otherwise a reader at the end of a growing log would be past it.
   logs = folder.list(log_folder, pattern)
@@ -27,8 +29,8 @@ pub fn take_look(log_folder: Path, pattern: Str, trust: Trust?, pids: [Pid]) -> 
   Look { history, readers: sightings.map(((pid, sighting)) => reader(history, pid, sighting)) }
 }
 
-fn sight(pid: Pid, ids: Set<FileId>) -> Sighting {
-  Sighting.seen(proc.identify(pid), proc.open_logs(pid, ids)) catch failure {
+fn sight(pid: Pid, wanted: Wanted) -> Sighting {
+  Sighting.seen(proc.identify(pid), proc.open_logs(pid, wanted)) catch failure {
     match failure {
       io.Error { reason: :missing, .. } => :missed(:not_running)
       io.Error { reason: :denied, .. } => :missed(:denied)

@@ -10,8 +10,8 @@ import ./look
 import ./proc { Pid }
 import ./report
 
-// Measuring never changes a file.
-claim never uses files except [files.read]
+// Measuring never changes a file. The one program that it starts is readlink.
+claim never uses files except [files.read, proc.removed_path]
 
 // Measures how far each reader of a rotated log is behind.
 data Options {

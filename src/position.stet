@@ -1,13 +1,21 @@
 // Works out where a reader is among the generations, and how much it has left to read.
 import ./files { ByteCount, FileId, LogFile }
-import ./generations { Generation, History }
+import ./generations { Gap, Generation, History }
 
-// A descriptor that a reader has open for reading.
-pub data OpenLog { id: FileId, offset: ByteCount }
+// A descriptor that a reader has open for reading. If the log has been removed from the folder,
+// `removed` describes it, under its last name.
+pub data OpenLog { id: FileId, offset: ByteCount, removed: LogFile? = none }
 
 // Where one open log stands. The first `earlier` generations come before it, and those from
 // `later_from` on come after it.
-pub data Place { file: LogFile, offset: ByteCount, earlier: Size, later_from: Size, is_sure: Bool }
+pub data Place {
+  file: LogFile,
+  offset: ByteCount,
+  earlier: Size,
+  later_from: Size,
+  is_sure: Bool,
+  is_removed: Bool = false,
+}
 
 pub table Unknown | reason: Str {
   no_log_open     | "it has no log open"
@@ -28,13 +36,20 @@ pub fn locate(history: History, open_logs: [OpenLog]) -> Position {
 
 pub fn place_of(history: History, open: OpenLog) -> Place? {
   // A log is known by its device and inode, whatever it's called now.
-  claim (result is not none) == history.generations.any(each => each.file.id == open.id)
-  claim if result is some(place) {
+  claim (result is not none)
+    == (open.removed is not none or history.generations.any(each => each.file.id == open.id))
+  claim if result is some(place) { place.is_removed == (open.removed is not none) }
+  claim if result is some(place) and not place.is_removed {
     place.file.id == open.id
       and place.offset == open.offset
       and place.earlier < history.generations.size
       and place.file == history.generations[place.earlier].file
       and place.later_from == place.earlier + 1
+  }
+
+  if open.removed is some(file) {
+    Gap { earlier, later_from, is_sure } = history.gap_of(file)
+    return Place { file, offset: open.offset, earlier, later_from, is_sure, is_removed: true }
   }
 
   at = try history.generations.find_where(each => each.file.id == open.id)
@@ -62,6 +77,7 @@ fn position_among(generations: [Generation], places: [Place]) -> Position {
         == place.file.size
           - place.offset
           + generations[place.later_from..].sum(each => each.file.size)
+          + removed_bytes_after(place, places)
   }
 
   // A reader is never put beyond a log that it has open and hasn't finished.
@@ -71,11 +87,11 @@ fn position_among(generations: [Generation], places: [Place]) -> Position {
     }
   }
 
-  place = places.min_by(place => (is_left_behind(place, places), place.sort_key()))
+  place = places.min_by(place => (is_left_behind(place, places), place.file_order(), place.offset))
     else return :unknown(:no_log_open)
   if place.offset > place.file.size { return :unknown(:cut_short) }
 
-  :known(place, backlog_from(generations, place))
+  :known(place, backlog_from(generations, place) + removed_bytes_after(place, places))
 }
 
 pub fn backlog_from(generations: [Generation], place: Place) -> Int {
@@ -84,10 +100,24 @@ pub fn backlog_from(generations: [Generation], place: Place) -> Int {
   backlog
 }
 
-fn Place.sort_key(self) -> (Int, Int) { (@earlier, @offset) }
+// A later log that's been removed is still there for a reader that has it open. If it left a
+// compressed copy, that's counted instead.
+fn removed_bytes_after(place: Place, places: [Place]) -> Int {
+  claim if places.all(other => not other.is_removed) { result == 0 }
+
+  later = places.filter(other => {
+    other.is_removed and other.earlier == other.later_from and place.is_before(other)
+  })
+
+  Map.of(later, other => (other.file.id, Int(other.file.size))).values().sum()
+}
+
+fn Place.file_order(self) -> (Int, Int, Int) { (@earlier, @later_from, @file.modified.micros()) }
+fn Place.is_before(self, other: Place) -> Bool { @file_order() < other.file_order() }
 
 // Some readers keep old logs open. One counts as left behind if it was read to its end, and the
 // very next one is open too.
 fn is_left_behind(place: Place, places: [Place]) -> Bool {
-  place.offset == place.file.size and places.any(other => other.earlier == place.later_from)
+  place.offset == place.file.size
+    and places.any(other => other.earlier == place.later_from and place.is_before(other))
 }

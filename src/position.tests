@@ -1,4 +1,4 @@
-import ./samples { four_logs, log, open_log }
+import ./samples { four_logs, log, open_log, removed_log }
 
 fn summary(open_logs: [OpenLog], logs: [LogFile] = four_logs()) -> Text {
   match locate(generations.order(logs, none), open_logs) {
@@ -29,6 +29,37 @@ test "with several logs open, the reader is at the earliest that it hasn't left"
   expect summary([open_log(3, 20), open_log(3, 10)]) == "a.1 24"
   expect summary([open_log(2, 200), open_log(3, 30), open_log(4, 1)]) == "a 3"
   expect summary([open_log(2, 200), open_log(4, 1)]) == "a.2 34"
+}
+
+test "a reader can finish a log that retention has removed" {
+  oldest = log("a.4", 8, 50_000, 210m)
+  expect summary([removed_log(oldest, 20_000)]) == "a.4 31234"
+  expect summary([removed_log(oldest, 20_000), open_log(4, 4)]) == "a.4 31234"
+  expect summary([removed_log(oldest, 50_000), open_log(1, 1000)]) == "a.3 234"
+}
+
+test "later logs that are removed but open count once each" {
+  next = log("a.4", 8, 50_000, 210m)
+  opened = [removed_log(next, 0), removed_log(next, 0), removed_log(log("a.4", 9, 9, 270m), 9)]
+  expect summary(opened) == "a.4 51234"
+  expect summary(opened + [removed_log(log("a.4", 10, 100_000, 330m), 0)]) == "a.4 151243"
+}
+
+test "a removed log's compressed copy is neither before it nor after it" {
+  var logs = four_logs()
+  logs[1] = log("a.2.gz", 7, 15, each(90m, 90m - 5us))
+  original = removed_log(log("a.1", 2, 200, 90m - 5us), 100)
+  expect summary([original], logs) == "a.1 134"
+  expect place_of(generations.order(logs, none), original)
+    is some(Place { earlier: 1, is_sure: true, .. })
+}
+
+test "a removed file is placed for sure only if its name and its time agree" {
+  history = generations.order(four_logs(), none)
+  expect history.gap_of(log("a.1", 8, 9, 1h)) == Gap { earlier: 2, later_from: 2, is_sure: true }
+  expect history.gap_of(log("a", 8, 9, -1s)) == Gap { earlier: 3, later_from: 3, is_sure: true }
+  expect not history.gap_of(log("a.4", 8, 9, 1h)).is_sure
+  expect not history.gap_of(log("scratch", 8, 9, 1h)).is_sure
 }
 
 table Naming  | of: fn(Int, Int) -> Text {

@@ -4,6 +4,7 @@ import unicode
 import ./findings { Findings }
 import ./look { Reader }
 import ./names
+import ./position { Place }
 
 pub fn text(findings: Findings) -> Text {
   [generation_table(findings), reader_table(findings.readers), summary(findings)].join("\n")
@@ -27,7 +28,7 @@ fn reader_table(readers: [Reader]) -> Text {
   for reader in readers {
     var row: List<Text> = ["{reader.pid}", reader.process?.name else "?"]
     match reader.position {
-      :known(place, backlog) => row.extend([place.file.name, "{place.offset}", "{backlog}"])
+      :known(place, backlog) => row.extend([file_name(place), "{place.offset}", "{backlog}"])
       :unknown(why) => row.extend(["?", "?", "?", "position unknown: {why.reason}"])
     }
 
@@ -35,6 +36,10 @@ fn reader_table(readers: [Reader]) -> Text {
   }
 
   unicode.format_table(rows, [:left, :left, :left, :right, :right])
+}
+
+fn file_name(place: Place) -> Text {
+  if place.is_removed { "{place.file.name} (removed)" } else { place.file.name }
 }
 
 fn summary(findings: Findings) -> Text {

@@ -17,3 +17,7 @@ pub fn four_logs() -> List<LogFile> {
 pub fn open_log(inode: Int, offset: ByteCount) -> OpenLog {
   OpenLog { id: FileId { device: 1, inode }, offset }
 }
+
+pub fn removed_log(file: LogFile, offset: ByteCount) -> OpenLog {
+  OpenLog { id: file.id, offset, removed: file }
+}

@@ -1,6 +1,7 @@
 #!/usr/bin/env python3
 """Checks the built program against the real /proc, with readers that stand still."""
 import os
+import subprocess
 import sys
 
 sys.dont_write_bytecode = True
@@ -55,6 +56,29 @@ def truncation_loses_the_position(logs):
         Report(logs, [reader]).expect(reader, "? ? ? position unknown: its offset is past the end")
 
 
+def a_removed_log_is_still_a_position(logs):
+    with holding(at(f"{logs}/a.3", 900), at(f"{logs}/a", 4)) as reader:
+        os.remove(f"{logs}/a.3")
+        report = Report(logs, [reader])
+        report.expect(reader, "a.3 (removed) 900 334")
+        assert report.passed() == [], report.text
+
+
+def a_compressed_copy_is_not_passed(logs):
+    with holding(at(f"{logs}/a.2", 100)) as reader:
+        subprocess.run(["gzip", f"{logs}/a.2"], check=True)
+        report = Report(logs, [reader])
+        report.expect(reader, "a.2 (removed) 100 134")
+        assert report.passed() == ["a.3"], report.text
+
+
+def a_file_removed_elsewhere_is_not_a_log(logs):
+    write_log("spool/a.1", 30, 60)
+    with holding(at("spool/a.1", 10)) as reader:
+        os.remove("spool/a.1")
+        Report(logs, [reader]).expect(reader, NO_LOG)
+
+
 def odd_names_are_safe_to_print(logs):
     write_log(f"{logs}/odd\n\x1b[2J\udcff", 50, 60)
     with holding(at(f"{logs}/a.1", 0)) as reader:
@@ -68,6 +92,9 @@ for check in [
     only_reading_a_log_counts,
     links_lead_to_the_same_log,
     truncation_loses_the_position,
+    a_removed_log_is_still_a_position,
+    a_compressed_copy_is_not_passed,
+    a_file_removed_elsewhere_is_not_a_log,
     odd_names_are_safe_to_print,
 ]:
     four_logs(check.__name__)
