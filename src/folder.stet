@@ -27,13 +27,17 @@ pub fn is_selected(name: Str, pattern: Str) -> Bool {
 }
 
 // Returns the regular files whose names match, following links. A file is listed once for each of
-// its names.
-pub fn list(folder: Path, pattern: Str) -> List<LogFile> {
+// its names. Returns none if a name went away meanwhile, since its file may now have another.
+pub fn list(folder: Path, pattern: Str) -> List<LogFile>? {
   var logs = List<LogFile>(), total = 0
   for name in io.list_names(folder) {
     if not is_selected(name, pattern) { continue }
     path: Path = "{folder}/{name}"
-    details = file_details.metadata(path.any_links(), follow: true) else continue
+    var details = try file_details.metadata(path.any_links(), follow: false)
+    if details.kind is :link {
+      details = file_details.metadata(path.any_links(), follow: true) else continue
+    }
+
     if details.kind is not :file { continue }
 
     total = total.checked_add(details.size) else fail TooLarge {}

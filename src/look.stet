@@ -1,5 +1,10 @@
 // Takes one look at the log folder and its readers.
+//
+// Neither a folder nor a process's descriptors can be read in one instant, and a file that moves
+// meanwhile can be missed. So each is read twice, and only counts if both readings agree.
 import io
+import tasks
+import ./files { LogFile }
 import ./folder
 import ./generations { History, Trust }
 import ./position { OpenLog, Position, Unknown }
@@ -10,27 +15,70 @@ pub data Reader { pid: Pid, process: Process?, position: Position }
 // There's one reader for each process number that was named, in that order.
 pub data Look { history: History, readers: List<Reader> }
 
-pub data NoLogs {}
+pub type Failure = no_logs | keeps_changing
 
 type Sighting = seen(Process, List<OpenLog>) | missed(Unknown)
 
+const max_tries = 20
+const pause = 25ms
+
 pub fn take_look(log_folder: Path, pattern: Str, trust: Trust?, pids: [Pid]) -> Look {
   (folder_id, folder_path) = folder.identify(log_folder)
-  ids = folder.list(log_folder, pattern).map(log => log.id)
-  devices = Set.of((ids + [folder_id]).map(id => id.device))
-  wanted = Wanted { logs: Set.of(ids), devices, folder: folder_id, folder_path, pattern }
-  sightings = pids.map(pid => (pid, sight(pid, wanted)))
-
-  // Sizes are read after offsets. Otherwise a reader at the end of a growing log would be past it.
-  logs = folder.list(log_folder, pattern)
-  if logs.is_empty() { fail NoLogs {} }
+  (logs, sightings) = between_equal_listings(
+    () => folder.list(log_folder, pattern),
+    listed => {
+      ids = listed.map(log => log.id)
+      devices = Set.of((ids + [folder_id]).map(id => id.device))
+      wanted = Wanted { logs: Set.of(ids), devices, folder: folder_id, folder_path, pattern }
+      pids.map(pid => sight(pid, wanted))
+    },
+  )
+  if logs.is_empty() { fail Failure.no_logs }
 
   history = generations.order(logs, trust)
-  Look { history, readers: sightings.map(((pid, sighting)) => reader(history, pid, sighting)) }
+  Look {
+    history,
+    readers: List.filled_by(pids.size, at => reader(history, pids[at], sightings[at])),
+  }
+}
+
+// Returns the second listing, whose sizes were read after the offsets. Otherwise a reader at the
+// end of a growing log would seem to be past it.
+fn between_equal_listings<T: Owned, E>(
+  list: fn() -> List<LogFile>? fails E,
+  work: fn([LogFile]) -> T,
+) -> (List<LogFile>, T) {
+  for tries in 0..max_tries {
+    if tries > 0 and tasks.sleep(pause) is not :woke { break }
+    before = list() else continue
+    outcome = work(before)
+    after = list() else continue
+    if after.map(log => (log.name, log.id)) == before.map(log => (log.name, log.id)) {
+      return (after, outcome)
+    }
+  }
+
+  fail Failure.keeps_changing
+}
+
+// Returns none if no two scans in a row find the same logs open.
+fn scan_until_steady<E>(scan: fn() -> List<OpenLog> fails E) -> List<OpenLog>? {
+  var earlier = scan()
+  for _ in 0..max_tries {
+    later = scan()
+    if later.map(open => open.id) == earlier.map(open => open.id) { return later }
+    earlier = later
+  }
+
+  none
 }
 
 fn sight(pid: Pid, wanted: Wanted) -> Sighting {
-  Sighting.seen(proc.identify(pid), proc.open_logs(pid, wanted)) catch failure {
+  {
+    process = proc.identify(pid)
+    open_logs = scan_until_steady(() => proc.open_logs(pid, wanted))
+    if open_logs is some(found) { Sighting.seen(process, found) } else { :missed(:restless) }
+  } catch failure {
     match failure {
       io.Error { reason: :missing, .. } => :missed(:not_running)
       io.Error { reason: :denied, .. } => :missed(:denied)

@@ -48,7 +48,10 @@ fn main() -> u8 {
   run(options) catch failure {
     match failure {
       io.Error(e) => io.report(cannot_measure, "behind: {e}")
-      look.NoLogs(_) => io.report(cannot_measure, "behind: found no logs in {options.folder}")
+      look.Failure(:no_logs) =>
+        io.report(cannot_measure, "behind: found no logs in {options.folder}")
+      look.Failure(:keeps_changing) =>
+        io.report(cannot_measure, "behind: the names in {options.folder} keep changing")
       folder.TooLarge(_) => io.report(cannot_measure, "behind: the logs add up to 8 EiB or more")
     }
   }
