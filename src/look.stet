@@ -10,7 +10,7 @@ import ./generations { History, Trust }
 import ./position { OpenLog, Position, Unknown }
 import ./proc { Pid, Process, Wanted }
 
-pub data Reader { pid: Pid, process: Process?, position: Position }
+pub data Reader { pid: Pid, process: Process?, position: Position, seen_at: MonotonicTime }
 
 // There's one reader for each process number that was named, in that order.
 pub data Look { history: History, readers: List<Reader> }
@@ -30,7 +30,7 @@ pub fn take_look(log_folder: Path, pattern: Str, trust: Trust?, pids: [Pid]) -> 
       ids = listed.map(log => log.id)
       devices = Set.of((ids + [folder_id]).map(id => id.device))
       wanted = Wanted { logs: Set.of(ids), devices, folder: folder_id, folder_path, pattern }
-      pids.map(pid => sight(pid, wanted))
+      pids.map(pid => (pid, sight(pid, wanted), Clock.monotonic()))
     },
   )
   if logs.is_empty() { fail Failure.no_logs }
@@ -38,7 +38,7 @@ pub fn take_look(log_folder: Path, pattern: Str, trust: Trust?, pids: [Pid]) -> 
   history = generations.order(logs, trust)
   Look {
     history,
-    readers: List.filled_by(pids.size, at => reader(history, pids[at], sightings[at])),
+    readers: sightings.map(((pid, sighting, seen_at)) => reader(history, pid, sighting, seen_at)),
   }
 }
 
@@ -87,13 +87,11 @@ fn sight(pid: Pid, wanted: Wanted) -> Sighting {
   }
 }
 
-fn reader(history: History, pid: Pid, sighting: Sighting) -> Reader {
+fn reader(history: History, pid: Pid, sighting: Sighting, seen_at: MonotonicTime) -> Reader {
   match sighting {
-    :seen(process, open_logs) => Reader {
-      pid,
-      process,
-      position: position.locate(history, open_logs),
+    :seen(process, open_logs) => {
+      Reader { pid, process, position: position.locate(history, open_logs), seen_at }
     }
-    :missed(why) => Reader { pid, process: none, position: :unknown(why) }
+    :missed(why) => Reader { pid, process: none, position: :unknown(why), seen_at }
   }
 }

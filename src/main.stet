@@ -3,6 +3,7 @@
 // Says how far each of the processes is behind in reading the rotated log in FOLDER.
 import cli
 import io
+import tasks
 import ./findings
 import ./folder
 import ./generations { Trust }
@@ -15,32 +16,38 @@ claim never uses files except [files.read, proc.removed_path]
 
 // Measures how far each reader of a rotated log is behind.
 data Options {
-  folder: cli.File,     // the log folder
-  pids: Pids,           // the process number of each reader
-  pattern: Text = "*",  // which names are generations, with * and ?
-  trust: Trust?,        // order the generations by their names alone, or their times alone
+  folder: cli.File,         // the log folder
+  pids: Pids,               // the process number of each reader
+  interval: Interval = 5s,  // how long to watch the readers, to find their speeds
+  pattern: Text = "*",      // which names are generations, with * and ?
+  trust: Trust?,            // order the generations by their names alone, or their times alone
 }
 
 Options is cli.Cli {
-  folder as "FOLDER", pids as "PID", pattern as "--match PATTERN", trust as "--trust"
+  folder as "FOLDER",
+  pids as "PID",
+  interval as "--interval DURATION",
+  pattern as "--match PATTERN",
+  trust as "--trust"
 }
 
 type Pids = List<Pid> where it.size > 0
+type Interval = Duration where it >= 1ms, "has to be at least 1ms"
 
 const all_is_known = 0
 const cannot_measure = 2
 const something_is_unknown = 3
 
 fn run(options: Options) -> u8 {
+  log_folder = options.folder.path()
   pids = Set.of(options.pids).keys()
-  seen = look.take_look(options.folder.path(), options.pattern, options.trust, pids)
-  io.write_stdout(report.text(findings.of(seen)))
+  first = look.take_look(log_folder, options.pattern, options.trust, pids)
+  if tasks.sleep(options.interval) is not :woke { panic("nothing cancels main or limits its time") }
+  second = look.take_look(log_folder, options.pattern, options.trust, pids)
 
-  if seen.readers.any(reader => reader.position is :unknown(_)) {
-    something_is_unknown
-  } else {
-    all_is_known
-  }
+  found = findings.of(first, second)
+  io.write_stdout(report.text(found))
+  if found.is_anything_unknown() { something_is_unknown } else { all_is_known }
 }
 
 fn main() -> u8 {

@@ -1,6 +1,7 @@
 // These tests run the real main on a simulated machine, with a /proc that they fill in.
 import file_details
-import server/scenarios { CommandResult, main_host, run_command, write_file }
+import sim
+import server/scenarios { CommandResult, main_host, run_command, start_command, wait, write_file }
 import ./samples { start }
 
 // The folder starts with four hourly generations.
@@ -41,6 +42,15 @@ fn start_reader(pid: Int, name: Str, offset: Int) {
   })
 }
 
+// Runs the command, and makes a change between its two looks.
+fn run_during(arguments: Str, change: fn()) -> CommandResult {
+  process = start_command(arguments)
+  wait(1s)
+  change()
+  exit_code = process.wait_for_exit(1h) else panic("the command ends")
+  CommandResult { exit_code, stdout: process.stdout() }
+}
+
 // The output's line that starts with this word, with single spaces between its columns.
 fn line_of(result: CommandResult, first_word: Str) -> Text {
   line = result.stdout.lines().first_where(line => line.words().first() == first_word)
@@ -61,9 +71,9 @@ test "the report lists the generations and each reader's backlog" with scenarios
         a.1            30  2027-03-01T08:30:00Z
         a               4  2027-03-01T09:00:00Z
 
-        PID  NAME      FILE  OFFSET  BACKLOG  STATUS
-        11   importer  a.2      100      134
-        12   importer  a          4        0
+        PID  NAME      FILE  OFFSET  BACKLOG  BYTES/S  STATUS
+        11   importer  a.2      100      134        0  not gaining: it read nothing
+        12   importer  a          4        0        0  caught up
 
         Passed by every reader: 1 generation, 1,000 bytes.
 
@@ -84,12 +94,13 @@ test "a reader that can't be placed has an unknown position, and says why" with 
 
     result = run_command("logs 11 12 13 14 15")
     expect result.exit_code == 3
-    expect line_of(result, "11") == "11 importer ? ? ? position unknown: it has no log open"
-    expect line_of(result, "12") == "12 importer ? ? ? position unknown: it has no log open"
+    expect line_of(result, "11") == "11 importer ? ? ? ? position unknown: it has no log open"
+    expect line_of(result, "12") == "12 importer ? ? ? ? position unknown: it has no log open"
     expect line_of(result, "13")
-      == "13 ? ? ? ? position unknown: only its own user or root may look at it"
-    expect line_of(result, "14") == "14 ? ? ? ? position unknown: its descriptors couldn't be read"
-    expect line_of(result, "15") == "15 ? ? ? ? position unknown: there's no such process"
+      == "13 ? ? ? ? ? position unknown: only its own user or root may look at it"
+    expect line_of(result, "14")
+      == "14 ? ? ? ? ? position unknown: its descriptors couldn't be read"
+    expect line_of(result, "15") == "15 ? ? ? ? ? position unknown: there's no such process"
   })
 }
 
@@ -116,6 +127,33 @@ test "--trust settles an order that's in doubt" with scenarios {
   })
 }
 
+test "a reader gains if it reads faster than the log grows" with scenarios {
+  sim.set_max_delay(0ms)  // The speeds depend on exact times.
+  with_machine(() => {
+    for pid in 11..=13 { start_reader(pid, "a.3", 0) }
+    result = run_during("logs 11 12 13 --interval 10s", () => {
+      write_log("a", 304, 0s)
+      seek(11, 800)
+      seek(12, 300)
+      seek(13, 100)
+    })
+
+    expect result.exit_code == 0
+    expect line_of(result, "11") == "11 importer a.3 800 734 80 gaining 50 bytes/s"
+    expect line_of(result, "12") == "12 importer a.3 300 1234 30 not gaining: it only keeps pace"
+    expect line_of(result, "13") == "13 importer a.3 100 1434 10 losing 20 bytes/s"
+  })
+}
+
+test "a process that takes a reader's number isn't that reader" with scenarios {
+  with_machine(() => {
+    if each(true, false) { start_process(11, started: 0) }
+    result = run_during("logs 11", () => start_reader(11, "a", 4))
+    expect result.exit_code == 3 and result.stdout.count("  passed\n") == 0
+    expect line_of(result, "11").ends_with("position unknown: another process has taken its number")
+  })
+}
+
 test "--match leaves other files out" with scenarios {
   with_machine(() => {
     write_log("notes", 5000, 1m)
@@ -136,7 +174,9 @@ test "a folder that's missing or has no logs is an error" with scenarios {
 
 test "a wrong command line is refused" with scenarios {
   with_machine(() => {
-    result = run_command(each("logs", "logs 0", "logs self", "logs 11 --trust luck"))
+    result = run_command(
+      each("logs", "logs 0", "logs self", "logs 11 --interval 0s", "logs 11 --trust luck")
+    )
     expect result.exit_code == 2 and result.stdout == ""
   })
 }

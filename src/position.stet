@@ -22,6 +22,7 @@ pub table Unknown | reason: Str {
   cut_short       | "its offset is past the end of a log that was cut short"
   not_running     | "there's no such process"
   denied          | "only its own user or root may look at it"
+  replaced        | "another process has taken its number"
   restless        | "it kept opening and closing logs"
   unreadable      | "its descriptors couldn't be read"
 }

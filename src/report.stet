@@ -1,9 +1,9 @@
 // Words the findings for a person.
 import time
 import unicode
-import ./findings { Findings }
-import ./look { Reader }
+import ./findings { Findings, Progress }
 import ./names
+import ./pace { Pace, Speed }
 import ./position { Place }
 
 pub fn text(findings: Findings) -> Text {
@@ -23,19 +23,44 @@ fn generation_table(findings: Findings) -> Text {
   unicode.format_table(rows, [:left, :right])
 }
 
-fn reader_table(readers: [Reader]) -> Text {
-  var rows: List<List<Text>> = [["PID", "NAME", "FILE", "OFFSET", "BACKLOG", "STATUS"]]
-  for reader in readers {
-    var row: List<Text> = ["{reader.pid}", reader.process?.name else "?"]
-    match reader.position {
-      :known(place, backlog) => row.extend([file_name(place), "{place.offset}", "{backlog}"])
-      :unknown(why) => row.extend(["?", "?", "?", "position unknown: {why.reason}"])
+fn reader_table(readers: [Progress]) -> Text {
+  var rows: List<List<Text>> = [["PID", "NAME", "FILE", "OFFSET", "BACKLOG", "BYTES/S", "STATUS"]]
+  for each in readers {
+    var row: List<Text> = ["{each.reader.pid}", each.reader.process?.name else "?"]
+    match each.reader.position {
+      :known(place, backlog) => {
+        row.extend([file_name(place), "{place.offset}", "{backlog}"])
+        row.append(speed_cells(each.speed, backlog))
+      }
+      :unknown(why) => row.extend(["?", "?", "?", "?", "position unknown: {why.reason}"])
     }
 
     rows.push(row)
   }
 
-  unicode.format_table(rows, [:left, :left, :left, :right, :right])
+  unicode.format_table(rows, [:left, :left, :left, :right, :right, :right])
+}
+
+fn speed_cells(speed: Speed, backlog: Int) -> List<Text> {
+  match speed {
+    :measured(pace) => [rate(pace, pace.bytes_read), trend_text(pace, backlog)]
+    :unmeasured(why) => ["?", "speed unknown: {why.reason}"]
+  }
+}
+
+fn trend_text(pace: Pace, backlog: Int) -> Text {
+  match pace.trend(backlog) {
+    :caught_up => "caught up"
+    :stalled => "not gaining: it read nothing"
+    :gaining => "gaining {rate(pace, -pace.growth)} bytes/s"
+    :level => "not gaining: it only keeps pace"
+    :losing => "losing {rate(pace, pace.growth)} bytes/s"
+  }
+}
+
+fn rate(pace: Pace, bytes: Int) -> Text {
+  per_second = pace.per_second(bytes)
+  per_second.to_fixed(if 0.0 < per_second < 10.0 { 2 } else { 0 })
 }
 
 fn file_name(place: Place) -> Text {
@@ -58,7 +83,8 @@ fn summary(findings: Findings) -> Text {
 }
 
 fn passed_line(findings: Findings) -> Text {
-  for reader in findings.readers {
+  for each in findings.readers {
+    reader = each.reader
     :known(place, _) = reader.position
       else return "Nothing is listed as passed, since the position of {reader.pid} is unknown."
 

@@ -7,7 +7,7 @@ import sys
 sys.dont_write_bytecode = True
 from rig import Report, at, four_logs, holding, write_log
 
-NO_LOG = "? ? ? position unknown: it has no log open"
+NO_LOG = "? ? ? ? position unknown: it has no log open"
 
 
 def renaming_changes_no_backlog(logs):
@@ -53,7 +53,7 @@ def links_lead_to_the_same_log(logs):
 def truncation_loses_the_position(logs):
     with holding(at(f"{logs}/a", 4)) as reader:
         os.truncate(f"{logs}/a", 0)
-        Report(logs, [reader]).expect(reader, "? ? ? position unknown: its offset is past the end")
+        Report(logs, [reader]).expect(reader, "? ? ? ? position unknown: its offset is past the end")
 
 
 def a_removed_log_is_still_a_position(logs):

@@ -51,8 +51,9 @@ def holding(*opens):
 
 
 class Report:
-    def __init__(self, folder, readers, *options):
-        command = [os.environ["PROGRAM"], *options, folder, *(str(each.pid) for each in readers)]
+    def __init__(self, folder, readers, *options, interval="1ms"):
+        pids = [str(each.pid) for each in readers]
+        command = [os.environ["PROGRAM"], "--interval", interval, *options, folder, *pids]
         result = subprocess.run(command, capture_output=True, text=True, timeout=120)
         assert result.stderr == "", result.stderr
         self.exit_code, self.text = result.returncode, result.stdout

@@ -1,0 +1,64 @@
+// Compares two looks at a reader, to find how fast it reads and whether it's gaining.
+import ./generations { Generation, History }
+import ./look { Reader }
+import ./position { OpenLog, Place }
+
+pub type Elapsed = Duration where it > 0s
+
+// What happened between the looks. `growth` is negative if the backlog shrank.
+pub data Pace { bytes_read: Int, growth: Int, elapsed: Elapsed } where bytes_read >= 0
+
+pub table Unmeasured | reason: Str {
+  not_seen_twice     | "it wasn't placed at both looks"
+  logs_changed       | "a log that it hadn't finished was removed or cut short meanwhile"
+  went_back          | "it moved backward"
+}
+
+pub type Speed = measured(Pace) | unmeasured(Unmeasured)
+
+pub type Trend = caught_up | stalled | gaining | level | losing
+
+pub fn measure(first: History, before: Reader, second: History, after: Reader) -> Speed {
+  :known(from, old_backlog) = before.position else return :unmeasured(:not_seen_twice)
+  :known(to, backlog) = after.position else return :unmeasured(:not_seen_twice)
+
+  // The logs have grown and may have rotated, so the old offset is placed among today's.
+  removed = if to.is_removed and to.file.id == from.file.id { some(to.file) } else { none }
+  start = position.place_of(second, OpenLog { id: from.file.id, offset: from.offset, removed })
+    else return :unmeasured(:logs_changed)
+
+  // A backlog that shrinks because logs were lost isn't a gain.
+  old_later = first.generations[from.later_from..]
+  if start.file.size < from.file.size
+      or not has_only_grown(old_later, second.generations[start.later_from..]) {
+    return :unmeasured(:logs_changed)
+  }
+
+  bytes_read =
+    position.backlog_from(second.generations, start) - position.backlog_from(second.generations, to)
+  if bytes_read < 0 { return :unmeasured(:went_back) }
+
+  // The clock counts whole microseconds, and the looks are at least a millisecond apart.
+  elapsed = Elapsed.of(after.seen_at - before.seen_at) else panic("time passes between looks")
+  :measured(Pace { bytes_read, growth: backlog - old_backlog, elapsed })
+}
+
+fn has_only_grown(was: [Generation], now: [Generation]) -> Bool {
+  if now.size < was.size { return false }
+  for at, each in was {
+    if now[at].file.id != each.file.id or now[at].file.size < each.file.size { return false }
+  }
+
+  true
+}
+
+pub fn Pace.trend(self, backlog: Int) -> Trend {
+  claim (result == :caught_up) == (backlog == 0)
+  claim (result == :gaining) == (backlog != 0 and @bytes_read > 0 and @growth < 0)
+
+  if backlog == 0 { return :caught_up }
+  if @bytes_read == 0 { return :stalled }
+  if @growth < 0 { :gaining } else if @growth == 0 { :level } else { :losing }
+}
+
+pub fn Pace.per_second(self, bytes: Int) -> F64 { F64(bytes) / @elapsed.float_seconds() }

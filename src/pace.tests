@@ -1,0 +1,61 @@
+import ./files { LogFile }
+import ./samples { four_logs, log, open_log, removed_log }
+
+// The speed of a reader that has `from` open among the four logs, and 5 s later has `to` open.
+fn speed(from: OpenLog, to: OpenLog, later_logs: [LogFile] = four_logs()) -> Speed {
+  (first, second) = (generations.order(four_logs(), none), generations.order(later_logs, none))
+  now = Clock.monotonic()
+  before = Reader { pid: 1, process: none, position: position.locate(first, [from]), seen_at: now }
+  after = Reader { ..before, position: position.locate(second, [to]), seen_at: now + 5s }
+  measure(first, before, second, after)
+}
+
+fn measured(bytes_read: Size, growth: Int) -> Speed {
+  :measured(Pace { bytes_read, growth, elapsed: 5s })
+}
+
+// The live log has grown by 6 bytes and been rotated, and the new one has 50. It has the inode of
+// the oldest, which was removed.
+fn rotated() -> List<LogFile> {
+  [log("a.3", 2, 200, 90m), log("a.2", 3, 30, 30m), log("a.1", 4, 10, -1s), log("a", 1, 50, -5s)]
+}
+
+test "bytes read are counted across files and rotations" {
+  expect speed(open_log(1, 900), open_log(3, 10)) == measured(310, -310)
+  expect speed(open_log(2, 0), open_log(2, 20), rotated()) == measured(20, 36)
+  expect speed(open_log(4, 4), open_log(1, 50), rotated()) == measured(56, 0)
+}
+
+test "a reader's speed is known while it finishes a removed log" {
+  oldest = four_logs()[0]
+  expect speed(open_log(1, 0), removed_log(oldest, 300), four_logs()[1..]) == measured(300, -300)
+}
+
+test "losing or compressing a log isn't taken for a gain" {
+  var logs = four_logs()
+  logs[1] = each(log("a.2.gz", 9, 20, 90m), log("a.2", 2, 0, 90m))
+  expect speed(open_log(1, 0), open_log(1, 1), logs) == :unmeasured(:logs_changed)
+  expect speed(open_log(1, 0), open_log(1, 1), four_logs()[..3]) == :unmeasured(:logs_changed)
+}
+
+test "a new log that reuses an inode isn't taken for the old one" {
+  expect speed(open_log(1, 0), open_log(1, 50), rotated()) == :unmeasured(:logs_changed)
+}
+
+test "a speed takes two positions, in order" {
+  expect speed(open_log(9, 0), open_log(1, 0)) == :unmeasured(:not_seen_twice)
+  expect speed(open_log(1, 0), open_log(9, 0)) == :unmeasured(:not_seen_twice)
+  expect speed(open_log(2, 0), open_log(1, 999)) == :unmeasured(:went_back)
+}
+
+fn trend_of(bytes_read: Size, growth: Int, backlog: Int) -> Trend {
+  Pace { bytes_read, growth, elapsed: 5s }.trend(backlog)
+}
+
+test trend_of {
+  0, 0, 0  => :caught_up
+  0, 0, 9  => :stalled
+  5, -1, 9 => :gaining
+  5, 0, 9  => :level
+  5, 1, 9  => :losing
+}
