@@ -130,6 +130,19 @@ fn doubt_disputes(edit rotated: [Generation]) {
   }
 }
 
+// How many rotations the generation has been through. Its number may say more than a count of the
+// later ones does, if some of those are missing.
+pub fn History.times_rotated(self, at: Size) -> Size {
+  require at < @generations.size
+
+  later = @generations.size - 1 - at
+  if @series?.scheme == :numbered and @generations[at].rank is some([rank]) {
+    return max(later, -rank)
+  }
+
+  later
+}
+
 // Where a removed log used to be. The first `earlier` generations come before it, and those from
 // `later_from` on come after it. One in between is its compressed copy.
 pub data Gap { earlier: Size, later_from: Size, is_sure: Bool }

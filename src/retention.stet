@@ -1,0 +1,99 @@
+// Forecasts which generations retention will remove before a reader reaches them.
+import ./generations { Generation, History }
+import ./pace { Pace }
+
+pub type Keep = Int where it >= 0, "can't be negative"
+pub type Span = Duration where it > 0s, "has to be longer than 0s"
+
+// A generation is removed by whichever limit it meets first.
+pub data Schedule {
+  period: Span,    // from one rotation to the next
+  keep: Keep?,     // how many rotated generations are kept, besides the live one
+  max_age: Span?,  // counted from a generation's last write
+}
+
+// Returns how long each generation has left, or none if the schedule has no limit. One that's
+// overdue has 0s.
+pub fn Schedule.time_left(self, history: History, now: Moment) -> List<Duration>? {
+  if @keep is none and @max_age is none { return none }
+
+  next_rotation = @until_rotation(history.generations, now)
+  List.filled_by(history.generations.size, at => {
+    var left = forever
+    if @keep is some(keep) {
+      left = next_rotation + @period * (keep - history.times_rotated(at))
+    }
+
+    if @max_age is some(age) {
+      left = min(left, history.generations[at].file.modified + age - now)
+    }
+
+    max(left, 0s)
+  })
+}
+
+// The last rotation is taken to be the last write to the newest rotated log. If that log went quiet
+// earlier, removals are forecast too soon, which is the safe side.
+fn Schedule.until_rotation(self, generations: [Generation], now: Moment) -> Duration {
+  claim 0s <= result <= @period
+
+  [.., rotated, _] = generations.filter(each => each.doubt != :other_name) else return 0s
+  (rotated.file.modified + @period - now).clamp(0s, @period)
+}
+
+// A generation, by its index, that a reader would reach too late.
+pub data Risk { at: Size, removed_in: Duration, bytes_before: Int }
+
+// The reader has `backlog` bytes to read, which end with the generations from `later_from` on. The
+// file that it has open is safe, since it can finish that after its removal.
+pub fn risks(
+  generations: [Generation],
+  time_left: [Duration],
+  later_from: Size,
+  backlog: Int,
+  pace: Pace,
+) -> List<Risk> {
+  require time_left.size == generations.size and later_from <= generations.size
+
+  // There's a warning for just those generations ahead that have something in them, and that the
+  // reader won't have reached by the time they're removed.
+  claim every at in later_from..generations.size {
+    result.any(risk => risk.at == at)
+      == (generations[at].file.size > 0
+        and not arrives_within(pace, backlog - bytes_in(generations[at..]), time_left[at]))
+  }
+
+  claim every risk in result { later_from <= risk.at < generations.size }
+
+  // A reader that has stopped is warned about all that it has yet to open.
+  claim if pace.bytes_read == 0 {
+    every at in later_from..generations.size {
+      if generations[at].file.size > 0 { result.any(risk => risk.at == at) }
+    }
+  }
+
+  var found = List<Risk>(), bytes_before = backlog
+  for at in reverse later_from..generations.size {
+    invariant bytes_before == backlog - bytes_in(generations[at..])
+
+    size = generations[at].file.size
+    bytes_before -= size
+    if size > 0 and is_too_slow(pace, bytes_before, time_left[at]) {
+      found.push(Risk { at, removed_in: time_left[at], bytes_before })
+    }
+  }
+
+  found.reversed()
+}
+
+spec fn bytes_in(generations: [Generation]) -> Int { generations.sum(each => each.file.size) }
+
+// At its speed, the reader gets through `bytes` in less than `time`.
+spec fn arrives_within(pace: Pace, bytes: Int, time: Duration) -> Bool {
+  pace.bytes_read > 0 and bytes * pace.elapsed.micros() < pace.bytes_read * time.micros()
+}
+
+fn is_too_slow(pace: Pace, bytes: Int, time: Duration) -> Bool {
+  pace.bytes_read == 0
+    or i128(bytes) * i128(pace.elapsed.micros()) >= i128(pace.bytes_read) * i128(time.micros())
+}
