@@ -3,12 +3,19 @@ import ./generations { Generation }
 import ./look { Look, Reader }
 import ./pace { Speed }
 import ./passed
+import ./retention { Risk, Schedule }
 
-pub data Progress { reader: Reader, speed: Speed }
+// `risks` is none if there's no schedule, position or speed to forecast from.
+pub data Progress { reader: Reader, speed: Speed, risks: List<Risk>? }
 
-pub data Findings { generations: List<Generation>, is_passed: List<Bool>, readers: List<Progress> }
+pub data Findings {
+  generations: List<Generation>,
+  is_passed: List<Bool>,
+  readers: List<Progress>,
+  has_schedule: Bool,
+}
 
-pub fn of(first: Look, second: Look) -> Findings {
+pub fn of(first: Look, second: Look, schedule: Schedule, now: Moment) -> Findings {
   require first.readers.size == second.readers.size
 
   // Every reader that was looked at has a say in what's passed.
@@ -18,17 +25,27 @@ pub fn of(first: Look, second: Look) -> Findings {
     }
   }
 
+  generations = second.history.generations
+  time_left = schedule.time_left(second.history, now)
   readers = List.filled_by(second.readers.size, at => {
     reader = unless_replaced(first.readers[at], second.readers[at])
-    Progress {
-      reader,
-      speed: pace.measure(first.history, first.readers[at], second.history, reader),
-    }
+    speed = pace.measure(first.history, first.readers[at], second.history, reader)
+    Progress { reader, speed, risks: forecast(generations, time_left, reader, speed) }
   })
 
-  generations = second.history.generations
   is_passed = passed.find(generations, readers.map(each => each.reader.position))
-  Findings { generations, is_passed, readers }
+  Findings { generations, is_passed, readers, has_schedule: time_left is not none }
+}
+
+fn forecast(
+  generations: [Generation],
+  time_left: List<Duration>?,
+  reader: Reader,
+  speed: Speed,
+) -> List<Risk>? {
+  :known(place, backlog) = reader.position else return none
+  :measured(pace) = speed else return none
+  retention.risks(generations, try time_left, place.later_from, backlog, pace)
 }
 
 // A process that took a reader's number between the looks says nothing about that reader.
@@ -44,4 +61,8 @@ fn unless_replaced(before: Reader, after: Reader) -> Reader {
 
 pub fn Findings.is_anything_unknown(self) -> Bool {
   @readers.any(each => each.reader.position is :unknown(_) or each.speed is :unmeasured(_))
+}
+
+pub fn Findings.has_warning(self) -> Bool {
+  @readers.any(each => each.risks is some(risks) and not risks.is_empty())
 }

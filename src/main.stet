@@ -10,6 +10,7 @@ import ./generations { Trust }
 import ./look
 import ./proc { Pid }
 import ./report
+import ./retention { Keep, Schedule, Span }
 
 // Measuring never changes a file. The one program that it starts is readlink.
 claim never uses files except [files.read, proc.removed_path]
@@ -19,22 +20,25 @@ data Options {
   folder: cli.File,         // the log folder
   pids: Pids,               // the process number of each reader
   interval: Interval = 5s,  // how long to watch the readers, to find their speeds
+  keep: Keep?,              // retention keeps this many rotated generations, besides the live one
+  max_age: Span?,           // retention removes a generation this long after its last write
+  rotate_every: Span = 1h,  // the time from one rotation to the next
   pattern: Text = "*",      // which names are generations, with * and ?
   trust: Trust?,            // order the generations by their names alone, or their times alone
 }
 
 Options is cli.Cli {
-  folder as "FOLDER",
-  pids as "PID",
-  interval as "--interval DURATION",
-  pattern as "--match PATTERN",
-  trust as "--trust"
+  folder as "FOLDER", pids as "PID", interval as "--interval DURATION", keep as "--keep COUNT"
+  max_age as "--max-age DURATION"
+  rotate_every as "--rotate-every DURATION"
+  pattern as "--match PATTERN", trust as "--trust"
 }
 
 type Pids = List<Pid> where it.size > 0
 type Interval = Duration where it >= 1ms, "has to be at least 1ms"
 
-const all_is_known = 0
+const all_is_well = 0
+const retention_warning = 1
 const cannot_measure = 2
 const something_is_unknown = 3
 
@@ -45,9 +49,11 @@ fn run(options: Options) -> u8 {
   if tasks.sleep(options.interval) is not :woke { panic("nothing cancels main or limits its time") }
   second = look.take_look(log_folder, options.pattern, options.trust, pids)
 
-  found = findings.of(first, second)
+  schedule = Schedule { period: options.rotate_every, keep: options.keep, max_age: options.max_age }
+  found = findings.of(first, second, schedule, Clock.now())
   io.write_stdout(report.text(found))
-  if found.is_anything_unknown() { something_is_unknown } else { all_is_known }
+  if found.has_warning() { return retention_warning }
+  if found.is_anything_unknown() { something_is_unknown } else { all_is_well }
 }
 
 fn main() -> u8 {

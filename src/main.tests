@@ -76,6 +76,7 @@ test "the report lists the generations and each reader's backlog" with scenarios
         12   importer  a          4        0        0  caught up
 
         Passed by every reader: 1 generation, 1,000 bytes.
+        Retention wasn't checked. Give --keep or --max-age.
 
         """,
     }
@@ -145,6 +146,54 @@ test "a reader gains if it reads faster than the log grows" with scenarios {
   })
 }
 
+test "a reader that retention will overtake gets a warning" with scenarios {
+  sim.set_max_delay(0ms)
+  with_machine(() => {
+    for pid in 11..=13 { start_reader(pid, "a.3", 0) }
+    result = run_during("logs 11 12 13 14 --interval 10m --keep 3", () => {
+      seek(11, 900)
+      seek(12, 100)
+    })
+
+    expect result.exit_code == 1
+    expect result.stdout == """
+      GENERATION  BYTES  LAST WRITTEN          STATUS
+      a.3          1000  2027-03-01T06:30:00Z
+      a.2           200  2027-03-01T07:30:00Z  at risk for 12, 13
+      a.1            30  2027-03-01T08:30:00Z  at risk for 13
+      a               4  2027-03-01T09:00:00Z  at risk for 13
+
+      PID  NAME      FILE  OFFSET  BACKLOG  BYTES/S  STATUS
+      11   importer  a.3      900      334     1.50  gaining 1.50 bytes/s
+      12   importer  a.3      100     1134     0.17  gaining 0.17 bytes/s
+      13   importer  a.3        0     1234        0  not gaining: it read nothing
+      14   ?         ?          ?        ?        ?  position unknown: there's no such process
+
+      Nothing is listed as passed, since the position of 14 is unknown.
+      WARNING: 12 is set to miss 1 generation. a.2 goes in 80 min, and the reader needs 90 min to get there.
+      WARNING: 13 is set to miss 3 generations. a.2 goes in 80 min, and the reader isn't reading.
+      Retention couldn't be checked for 14.
+
+      """
+  })
+}
+
+test "the warning depends on the schedule" with scenarios {
+  with_machine(() => {
+    (schedule, exit_code) = each(
+      ("--keep 4", 0),
+      ("--keep 4 --rotate-every 30m", 1),
+      ("--max-age 4h", 0),
+      ("--max-age 3h", 1),
+      ("--max-age 3h --keep 99", 1),
+      ("--keep 9223372036854775807", 0),
+    )
+    start_reader(11, "a.3", 0)
+    result = run_during("logs 11 --interval 10m {schedule}", () => seek(11, 100))
+    expect result.exit_code == exit_code and result.stdout.contains("WARNING") == (exit_code == 1)
+  })
+}
+
 test "a process that takes a reader's number isn't that reader" with scenarios {
   with_machine(() => {
     if each(true, false) { start_process(11, started: 0) }
@@ -175,7 +224,15 @@ test "a folder that's missing or has no logs is an error" with scenarios {
 test "a wrong command line is refused" with scenarios {
   with_machine(() => {
     result = run_command(
-      each("logs", "logs 0", "logs self", "logs 11 --interval 0s", "logs 11 --trust luck")
+      each(
+        "logs",
+        "logs 0",
+        "logs self",
+        "logs 11 --keep=-1",
+        "logs 11 --max-age 0s",
+        "logs 11 --interval 0s",
+        "logs 11 --trust luck",
+      )
     )
     expect result.exit_code == 2 and result.stdout == ""
   })

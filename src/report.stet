@@ -1,4 +1,5 @@
 // Words the findings for a person.
+import printf
 import time
 import unicode
 import ./findings { Findings, Progress }
@@ -11,13 +12,20 @@ pub fn text(findings: Findings) -> Text {
 }
 
 fn generation_table(findings: Findings) -> Text {
+  var at_risk = List.filled(findings.generations.size, List<Text>())
+  for each in findings.readers {
+    for risk in each.risks else [] { at_risk[risk.at].push("{each.reader.pid}") }
+  }
+
   var rows: List<List<Text>> = [["GENERATION", "BYTES", "LAST WRITTEN", "STATUS"]]
   for at, each in findings.generations {
+    var status = List<Text>()
+    if findings.is_passed[at] { status.push("passed") }
+    if not at_risk[at].is_empty() { status.push("at risk for {at_risk[at].join(", ")}") }
+    if each.doubt is some(doubt) { status.push("place in doubt: {doubt.reason}") }
+
     written = time.Timestamp.of(each.file.modified.round_down(1s))
-    var row: List<Text> = [each.file.name, "{each.file.size}", "{written}"]
-    if findings.is_passed[at] { row.push("passed") }
-    if each.doubt is some(doubt) { row.push("place in doubt: {doubt.reason}") }
-    rows.push(row)
+    rows.push([each.file.name, "{each.file.size}", "{written}", status.join("; ")])
   }
 
   unicode.format_table(rows, [:left, :right])
@@ -79,7 +87,7 @@ fn summary(findings: Findings) -> Text {
     lines.push("Compressed generations count at their compressed size.")
   }
 
-  lines.join("\n") + "\n"
+  (lines + retention_lines(findings)).join("\n") + "\n"
 }
 
 fn passed_line(findings: Findings) -> Text {
@@ -99,4 +107,48 @@ fn passed_line(findings: Findings) -> Text {
   }
 
   "Passed by every reader: {count.with_noun("generation", "generations")}, {bytes.with_noun("byte", "bytes")}."
+}
+
+fn retention_lines(findings: Findings) -> List<Text> {
+  if not findings.has_schedule {
+    return ["Retention wasn't checked. Give --keep or --max-age."]
+  }
+
+  lines = findings.readers.filter_map(each => retention_line(findings, each))
+  if lines.is_empty() {
+    return ["At these speeds, every reader reaches these generations before retention does."]
+  }
+
+  lines
+}
+
+fn retention_line(findings: Findings, progress: Progress) -> Text? {
+  pid = progress.reader.pid
+  (some(risks), :measured(pace)) =
+    (progress.risks, progress.speed) else return "Retention couldn't be checked for {pid}."
+
+  first = try risks.first()
+  count = risks.size.with_noun("generation", "generations")
+  name = printf.replace_control_chars(findings.generations[first.at].file.name)
+  removal = if first.removed_in == 0s {
+    "is due for removal"
+  } else {
+    "goes in {span(first.removed_in.float_seconds())}"
+  }
+
+  arrival = if pace.bytes_read == 0 {
+    "isn't reading"
+  } else {
+    "needs {span(F64(first.bytes_before) / pace.per_second(pace.bytes_read))} to get there"
+  }
+
+  "WARNING: {pid} is set to miss {count}. {name} {removal}, and the reader {arrival}."
+}
+
+// A length of time, roughly. It's a float because a slow reader's can exceed any Duration.
+fn span(seconds: F64) -> Text {
+  if seconds < 120.0 { return "{seconds.to_fixed(0)} s" }
+  if seconds < 7200.0 { return "{(seconds / 60.0).to_fixed(0)} min" }
+  if seconds < 172_800.0 { return "{(seconds / 3600.0).to_fixed(1)} h" }
+  "{(seconds / 86_400.0).to_fixed(1)} days"
 }
