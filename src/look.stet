@@ -7,6 +7,7 @@ import tasks
 import ./files { LogFile }
 import ./folder
 import ./generations { History, Trust }
+import ./names
 import ./position { OpenLog, Position, Unknown }
 import ./proc { Pid, Process, Wanted }
 
@@ -29,7 +30,16 @@ pub fn take_look(log_folder: Path, pattern: Str, trust: Trust?, pids: [Pid]) -> 
     listed => {
       ids = listed.map(log => log.id)
       devices = Set.of((ids + [folder_id]).map(id => id.device))
-      wanted = Wanted { logs: Set.of(ids), devices, folder: folder_id, folder_path, pattern }
+      live_names = Set.of(listed.map(log => names.parse(log.name)?.series.live_name else log.name))
+      wanted = Wanted {
+        logs: Set.of(ids),
+        devices,
+        live_names,
+        folder: folder_id,
+        folder_path,
+        pattern,
+      }
+
       pids.map(pid => (pid, sight(pid, wanted), Clock.monotonic()))
     },
   )
@@ -82,6 +92,7 @@ fn sight(pid: Pid, wanted: Wanted) -> Sighting {
     match failure {
       io.Error { reason: :missing, .. } => :missed(:not_running)
       io.Error { reason: :denied, .. } => :missed(:denied)
+      proc.ReadsElsewhere(_) => :missed(:elsewhere)
       else => :missed(:unreadable)
     }
   }

@@ -13,7 +13,7 @@ import ./report
 import ./retention { Keep, Schedule, Span }
 
 // Measuring never changes a file. The one program that it starts is readlink.
-claim never uses files except [files.read, proc.removed_path]
+claim never uses files except [files.read, proc.run_readlink]
 
 // Measures how far each reader of a rotated log is behind.
 data Options {

@@ -20,6 +20,7 @@ pub data Place {
 pub table Unknown | reason: Str {
   no_log_open     | "it has no log open"
   cut_short       | "its offset is past the end of a log that was cut short"
+  elsewhere       | "it has a rotated log open that isn't among these generations"
   not_running     | "there's no such process"
   denied          | "only its own user or root may look at it"
   replaced        | "another process has taken its number"

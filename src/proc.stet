@@ -5,6 +5,7 @@ import io
 import system
 import ./files { ByteCount, FileId }
 import ./folder
+import ./names
 import ./position { OpenLog }
 
 pub type Pid = Int where 1 <= it <= 4_194_304, "has to be a process number"
@@ -28,12 +29,17 @@ fn parse_stat(stat: Str) -> Process? {
 
 // What to look for among a process's descriptors.
 pub data Wanted {
-  logs: Set<FileId>,  // the files that are in the folder now
-  devices: Set<Int>,  // where a log that's been removed may be
+  logs: Set<FileId>,      // the files that are in the folder now
+  devices: Set<Int>,      // where a log that has left the folder may be
+  live_names: Set<Text>,  // the logs' names, without their numbers or dates
   folder: FileId,
   folder_path: Text,  // absolute, with no links in it
   pattern: Text,
 }
+
+// The process is reading what looks like a rotated log, but it's elsewhere. It may well be behind
+// any other log that it has open.
+pub data ReadsElsewhere {}
 
 // Returns the process's descriptors that are reading a log.
 pub fn open_logs(pid: Pid, wanted: Wanted) -> List<OpenLog> {
@@ -48,8 +54,7 @@ fn read_descriptor(pid: Pid, number: Int, wanted: Wanted) -> OpenLog? {
   link: Path = "/proc/{pid}/fd/{number}"
   before = try file_details.metadata(link.any_links(), follow: true)
   id = folder.id_of(before)
-  is_removed = before.kind is :file and before.links == 0 and wanted.devices.has(id.device)
-  if not is_removed and not wanted.logs.has(id) { return none }
+  if before.kind is not :file or not wanted.devices.has(id.device) { return none }
 
   text = io.read("/proc/{pid}/fdinfo/{number}") catch io.Error { reason: :missing, .. } {
     return none
@@ -58,33 +63,58 @@ fn read_descriptor(pid: Pid, number: Int, wanted: Wanted) -> OpenLog? {
   info = parse_info(text.utf8_lossy()) else fail Malformed {}
   if not is_reading(info.flags) { return none }
 
-  last_path = if is_removed { removed_path(link) } else { none }
+  is_listed = wanted.logs.has(id)
+  location = if is_listed { none } else { location_of(link) }
   after = try file_details.metadata(link.any_links(), follow: true)
   if not after.is_same_file(before) { return none }
-  if not is_removed { return OpenLog { id, offset: info.offset } }
+  if is_listed { return OpenLog { id, offset: info.offset } }
 
-  name = try name_in_folder(pid, last_path else fail Malformed {}, wanted)
+  name = try removed_log_name(pid, location else fail Malformed {}, wanted)
   OpenLog { id, offset: info.offset, removed: folder.describe(name, after) }
 }
 
-// The last path of a removed file is only in the text of its descriptor's link, which the standard
-// library doesn't read under /proc. Returns none if the descriptor has been closed.
-fn removed_path(link: Path) -> Text? {
-  readlink = exec.run("readlink -- {exec.any_argument(link)}", timeout: 30s)
-  target = try readlink.output_if_ok()
-  system.decode_file_name(try target.strip_suffix(" (deleted)\n"))
+data Location { path: Text, is_removed: Bool }
+
+// Returns none if the descriptor has been closed.
+fn location_of(link: Path) -> Location? {
+  target = io.real_path(link.any_links()) catch io.Error { reason: :missing, .. } {
+    try run_readlink(link)
+  }
+
+  path = target.trim_suffix(" (deleted)")
+  Location { path, is_removed: path.size < target.size }
 }
 
-// Returns the file's name if it was a log in the folder. A process in a container knows the folder
-// by another path, which is followed from its own root.
-fn name_in_folder(pid: Pid, path: Str, wanted: Wanted) -> Text? {
-  (parent, last) = path.cut_last('/')
-  name = try last
-  if not folder.is_selected(name, wanted.pattern) { return none }
-  if parent == wanted.folder_path { return name }
+// The last path of a file with no names left is only in the text of its descriptor's link, which
+// the standard library doesn't read under /proc.
+fn run_readlink(link: Path) -> Text? {
+  readlink = exec.run("readlink -- {exec.any_argument(link)}", timeout: 30s)
+  target = try readlink.output_if_ok()
+  system.decode_file_name(try target.strip_suffix("\n"))
+}
 
-  details = try file_details.metadata(system.any_path("/proc/{pid}/root{parent}"), follow: true)
-  if folder.id_of(details) == wanted.folder { name } else { none }
+// For a file that isn't among the listed logs, returns its last name if it used to be one.
+fn removed_log_name(pid: Pid, location: Location, wanted: Wanted) -> Text? {
+  (parent, last) = location.path.cut_last('/')
+  name = try last
+  if location.is_removed
+      and folder.is_selected(name, wanted.pattern)
+      and is_log_folder(pid, parent, wanted) {
+    return name
+  }
+
+  if names.parse(name) is some(rotated) and wanted.live_names.has(rotated.series.live_name) {
+    fail ReadsElsewhere {}
+  }
+
+  none
+}
+
+// A process in a container knows the folder by another path, which is followed from its own root.
+fn is_log_folder(pid: Pid, path: Str, wanted: Wanted) -> Bool {
+  if path == wanted.folder_path { return true }
+  details = file_details.metadata(system.any_path("/proc/{pid}/root{path}"), follow: true)
+  details is some(found) and folder.id_of(found) == wanted.folder
 }
 
 data Info { offset: ByteCount, flags: Int }

@@ -73,10 +73,30 @@ def a_compressed_copy_is_not_passed(logs):
 
 
 def a_file_removed_elsewhere_is_not_a_log(logs):
-    write_log("spool/a.1", 30, 60)
-    with holding(at("spool/a.1", 10)) as reader:
-        os.remove("spool/a.1")
+    write_log("spool/batch", 30, 60)
+    with holding(at("spool/batch", 10)) as reader:
+        os.remove("spool/batch")
         Report(logs, [reader]).expect(reader, NO_LOG)
+
+
+def a_log_that_moved_away_hides_the_position(logs):
+    os.mkdir("archive")
+    with holding(at(f"{logs}/a.3", 10), at(f"{logs}/a", 4)) as reader:
+        for change in [
+            lambda: os.rename(f"{logs}/a.3", "archive/a.3"),
+            lambda: os.remove("archive/a.3"),
+        ]:
+            change()
+            report = Report(logs, [reader])
+            report.expect(reader, "? ? ? ? position unknown: it has a rotated log open")
+            assert report.passed() == [], report.text
+
+
+def a_removed_log_may_have_a_backup_link(logs):
+    with holding(at(f"{logs}/a.3", 900)) as reader:
+        os.link(f"{logs}/a.3", "backup")
+        os.remove(f"{logs}/a.3")
+        Report(logs, [reader]).expect(reader, "a.3 (removed) 900 334")
 
 
 def odd_names_are_safe_to_print(logs):
@@ -95,6 +115,8 @@ for check in [
     a_removed_log_is_still_a_position,
     a_compressed_copy_is_not_passed,
     a_file_removed_elsewhere_is_not_a_log,
+    a_log_that_moved_away_hides_the_position,
+    a_removed_log_may_have_a_backup_link,
     odd_names_are_safe_to_print,
 ]:
     four_logs(check.__name__)
