@@ -1,0 +1,60 @@
+#!/usr/bin/env python3
+"""Checks speeds and warnings against readers that really read, and a folder with a year of logs."""
+import os
+import sys
+import threading
+import time
+from contextlib import ExitStack
+
+sys.dont_write_bytecode = True
+from rig import HOUR, Report, at, four_logs, holding, write_log
+
+GIB = 1 << 30
+
+
+def only_the_quick_reader_escapes_retention():
+    four_logs("logs")
+    write_log("logs/a.3", GIB, 2.5 * HOUR)
+    stop = threading.Event()
+
+    def work(quick, slow, live):
+        while not stop.wait(0.01):
+            os.read(quick.descriptors[0], 1 << 18)
+            os.read(slow.descriptors[0], 1)
+            live.write(b"x" * 100)
+
+    with ExitStack() as stack:
+        quick, slow, stalled = (stack.enter_context(holding(at("logs/a.3", 0))) for _ in range(3))
+        live = stack.enter_context(open("logs/a", "ab", buffering=0))
+        worker = threading.Thread(target=work, args=(quick, slow, live))
+        worker.start()
+        try:
+            report = Report("logs", [quick, slow, stalled], "--keep", "3", interval="2s")
+        finally:
+            stop.set()
+            worker.join()
+
+    trends = [report.row(reader).split()[4] for reader in (quick, slow, stalled)]
+    assert trends == ["gaining", "losing", "not"], report.text
+    warned = [int(row[1]) for row in report.rows if row[0] == "WARNING:"]
+    assert warned == [slow.pid, stalled.pid] and report.exit_code == 1, report.text
+
+
+def a_year_of_logs_and_many_readers():
+    count = 365 * 24
+    hour = lambda index: time.strftime("year/a-%Y%m%d%H", time.gmtime(1767225600 + index * HOUR))
+    for index in range(count):
+        write_log(hour(index), GIB, (count - index) * HOUR)
+
+    with ExitStack() as stack:
+        starts = range(100, count, 200)
+        readers = [stack.enter_context(holding(at(hour(index), 7))) for index in starts]
+        report = Report("year", readers, "--keep", str(count))
+
+    for index, reader in zip(starts, readers):
+        report.expect(reader, f"{os.path.basename(hour(index))} 7 {(count - index) * GIB - 7}")
+    assert len(report.passed()) == 100 and report.exit_code == 1
+
+
+only_the_quick_reader_escapes_retention()
+a_year_of_logs_and_many_readers()
