@@ -60,7 +60,10 @@ fn unless_replaced(before: Reader, after: Reader) -> Reader {
 }
 
 pub fn Findings.is_anything_unknown(self) -> Bool {
-  @readers.any(each => each.reader.position is :unknown(_) or each.speed is :unmeasured(_))
+  @readers.any(each => {
+    :known(place, _) = each.reader.position else return true
+    not place.is_sure or each.speed is :unmeasured(_)
+  })
 }
 
 pub fn Findings.has_warning(self) -> Bool {

@@ -121,6 +121,7 @@ test "--trust settles an order that's in doubt" with scenarios {
     write_log("a.3", 1000, 1m)
     start_reader(11, "a.1", 0)
     doubted = run_command("logs 11")
+    expect doubted.exit_code == 3
     expect line_of(doubted, "a.3").ends_with("Z place in doubt: names and times disagree")
     expect line_of(doubted, "Nothing").ends_with("11 is in a file whose place is in doubt.")
     expect line_of(run_command("logs 11 --trust names"), "a.3").ends_with("Z passed")
