@@ -47,8 +47,10 @@ pub fn list(folder: Path, pattern: Str) -> List<LogFile>? {
   logs
 }
 
-// Returns the folder's identity, and its absolute path with no links in it.
-pub fn identify(folder: Path) -> (FileId, Text) {
+// `path` is absolute, and has no links in it.
+pub data Identity { id: FileId, path: Text }
+
+pub fn identify(folder: Path) -> Identity {
   details = file_details.metadata(folder, follow: true) else fail io.error(folder, :missing)
-  (id_of(details), io.real_path(folder))
+  Identity { id: id_of(details), path: io.real_path(folder) }
 }

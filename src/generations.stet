@@ -2,7 +2,7 @@
 import ./files { FileId, LogFile }
 import ./names { Rank, Series }
 
-// The evidence to go by alone. Otherwise names give the order, and times have to agree with it.
+// The evidence to go by alone. Otherwise names give the order, unless times disagree with it.
 pub type Trust = names | times
 
 pub table Doubt | reason: Str {
@@ -78,7 +78,10 @@ fn order_by_names(generations: [Generation], checks_times: Bool) -> List<Generat
   var rotated = generations.filter(each => each.rank is not none)
   rotated.sort_by(each => copy each.rank else [])
   doubt_ties(edit rotated, (a, b) => a.rank == b.rank)
-  if checks_times { doubt_disputes(edit rotated) }
+  if checks_times {
+    doubt_disputes(edit rotated)
+    rotated.sort_by(each => each.file.modified)  // Times win, since renaming doesn't change them.
+  }
 
   var strays = generations.filter(each => each.rank is none and not each.is_live)
   strays.sort_by(each => each.file.modified)
@@ -107,24 +110,23 @@ fn doubt_ties(edit ordered: [Generation], is_tie: fn(Generation, Generation) -> 
   }
 }
 
-// Doubts both files of every pair whose times are in the opposite order to their names.
+// Doubts both files of every pair whose times are in the opposite order to their names. An empty
+// file casts no doubt on another, since the one before it may have been written after it was made.
 fn doubt_disputes(edit rotated: [Generation]) {
   var latest: Moment? = none
   for edit each in rotated {
-    if each.file.size == 0 { continue }
     if latest is some(time) and each.file.modified < time {
       each.doubt = :disputed
-    } else {
+    } else if each.file.size > 0 {
       latest = each.file.modified
     }
   }
 
   var earliest: Moment? = none
   for edit each in reverse rotated {
-    if each.file.size == 0 { continue }
     if earliest is some(time) and each.file.modified > time {
       each.doubt = :disputed
-    } else {
+    } else if each.file.size > 0 {
       earliest = each.file.modified
     }
   }

@@ -24,13 +24,14 @@ test "a late write to a rotated file doesn't make it the newest" {
   expect summary(logs, each(none, :names, :times)) == "a.1 a"
 }
 
-test "a quiet hour disputes nothing" {
-  expect summary([log("a.1", 1, 0, 61m), log("a.2", 2, 5, 60m)]) == "a.2 a.1"
+test "an empty file casts no doubt on the one before it" {
+  expect summary([log("a.1", 1, 0, 61m), log("a.2", 2, 5, 60m)]) == "a.1:disputed a.2"
+  expect summary([log("a.1", 1, 0, 60m), log("a.2", 2, 5, 60m)]) == "a.2 a.1"
 }
 
 test "names and times that disagree are in doubt until one is trusted" {
   logs = [log("a.4", 1, 5, 4h), log("a.3", 2, 5, 1m), log("a.2", 3, 5, 2h), log("a.1", 4, 5, 1h)]
-  expect summary(logs) == "a.4 a.3:disputed a.2:disputed a.1:disputed"
+  expect summary(logs) == "a.4 a.2:disputed a.1:disputed a.3:disputed"
   expect summary(logs, :names) == "a.4 a.3 a.2 a.1"
   expect summary(logs, :times) == "a.4 a.2 a.1 a.3"
 }

@@ -7,7 +7,6 @@ import tasks
 import ./files { LogFile }
 import ./folder
 import ./generations { History, Trust }
-import ./names
 import ./position { OpenLog, Position, Unknown }
 import ./proc { Pid, Process, Wanted }
 
@@ -24,22 +23,11 @@ const max_tries = 20
 const pause = 25ms
 
 pub fn take_look(log_folder: Path, pattern: Str, trust: Trust?, pids: [Pid]) -> Look {
-  (folder_id, folder_path) = folder.identify(log_folder)
+  identity = folder.identify(log_folder)
   (logs, sightings) = between_equal_listings(
     () => folder.list(log_folder, pattern),
     listed => {
-      ids = listed.map(log => log.id)
-      devices = Set.of((ids + [folder_id]).map(id => id.device))
-      live_names = Set.of(listed.map(log => names.parse(log.name)?.series.live_name else log.name))
-      wanted = Wanted {
-        logs: Set.of(ids),
-        devices,
-        live_names,
-        folder: folder_id,
-        folder_path,
-        pattern,
-      }
-
+      wanted = Wanted(identity, pattern, listed)
       pids.map(pid => (pid, sight(pid, wanted), Clock.monotonic()))
     },
   )

@@ -28,10 +28,14 @@ data Options {
 }
 
 Options is cli.Cli {
-  folder as "FOLDER", pids as "PID", interval as "--interval DURATION", keep as "--keep COUNT"
+  folder as "FOLDER"
+  pids as "PID"
+  interval as "--interval DURATION"
+  keep as "--keep COUNT"
   max_age as "--max-age DURATION"
   rotate_every as "--rotate-every DURATION"
-  pattern as "--match PATTERN", trust as "--trust"
+  pattern as "--match PATTERN"
+  trust as "--trust"
 }
 
 type Pids = List<Pid> where it.size > 0

@@ -195,6 +195,31 @@ test "the warning depends on the schedule" with scenarios {
   })
 }
 
+test "a reader whose speed is unknown isn't said to be safe from retention" with scenarios {
+  with_machine(() => {
+    start_reader(11, "a.3", 500)
+    result = run_during("logs 11 --keep 3", () => seek(11, 100))
+    expect result.exit_code == 3
+    expect line_of(result, "11") == "11 importer a.3 100 1134 ? speed unknown: it moved backward"
+    expect result.stdout.ends_with("\nRetention couldn't be checked for 11.\n")
+  })
+}
+
+test "a failing disk gives an error or a true report" with scenarios {
+  with_machine(() => {
+    start_reader(11, "a.2", 100)
+    call = each(0..120)  // A run makes fewer calls than that, so the last ones meet no fault.
+    main_host().edit_disk(disk => { disk.failing_calls = [call] })
+    result = run_command("logs 11")
+    row = line_of(result, "11")
+    match result.exit_code {
+      0 => expect row.starts_with("11 importer a.2 100 134 0 ")
+      2 => expect result.stdout == ""
+      else => expect result.exit_code == 3 and row.contains("unknown")
+    }
+  })
+}
+
 test "a process that takes a reader's number isn't that reader" with scenarios {
   with_machine(() => {
     if each(true, false) { start_process(11, started: 0) }

@@ -31,6 +31,11 @@ test "with several logs open, the reader is at the earliest that it hasn't left"
   expect summary([open_log(2, 200), open_log(4, 1)]) == "a.2 34"
 }
 
+test "a reader in an empty generation that was renumbered has the same backlog" {
+  logs = [log("a.0", 1, 0, 3h), log("a.9", 2, 1, 2h), log("a", 3, 0, 1h)]
+  expect summary([open_log(1, 0)], logs) == "a.0 1"
+}
+
 test "a reader can finish a log that retention has removed" {
   oldest = log("a.4", 8, 50_000, 210m)
   expect summary([removed_log(oldest, 20_000)]) == "a.4 31234"
@@ -67,6 +72,7 @@ table Naming  | of: fn(Int, Int) -> Text {
   dated       | dated_name
   unrelated   | unrelated_name
   one_by_hand | name_with_one_by_hand
+  shuffled    | shuffled_name
 }
 
 fn numbered_name(at: Int, count: Int) -> Text {
@@ -78,6 +84,10 @@ fn unrelated_name(at: Int, _count: Int) -> Text { "x{at * 37 % 11}y{at}" }
 
 fn name_with_one_by_hand(at: Int, count: Int) -> Text {
   if at == count / 2 { "kept" } else { numbered_name(at, count) }
+}
+
+fn shuffled_name(at: Int, count: Int) -> Text {
+  if at == count - 1 { "a" } else { "a.{at * 3571 % 9973}" }
 }
 
 test "the backlog is the bytes after the reader's, whatever the files are called" (

@@ -3,7 +3,7 @@ import exec
 import file_details
 import io
 import system
-import ./files { ByteCount, FileId }
+import ./files { ByteCount, FileId, LogFile }
 import ./folder
 import ./names
 import ./position { OpenLog }
@@ -28,13 +28,23 @@ fn parse_stat(stat: Str) -> Process? {
 }
 
 // What to look for among a process's descriptors.
-pub data Wanted {
+pub type Wanted {
+  log_folder: folder.Identity,
+  pattern: Text,
   logs: Set<FileId>,      // the files that are in the folder now
   devices: Set<Int>,      // where a log that has left the folder may be
   live_names: Set<Text>,  // the logs' names, without their numbers or dates
-  folder: FileId,
-  folder_path: Text,  // absolute, with no links in it
-  pattern: Text,
+}
+
+pub fn Wanted.new(log_folder: folder.Identity, pattern: Str, listed: [LogFile]) -> Wanted {
+  ids = listed.map(log => log.id)
+  Wanted {
+    log_folder,
+    pattern,
+    logs: Set.of(ids),
+    devices: Set.of((ids + [log_folder.id]).map(id => id.device)),
+    live_names: Set.of(listed.map(log => names.parse(log.name)?.series.live_name else log.name)),
+  }
 }
 
 // The process is reading what looks like a rotated log, but it's elsewhere. It may well be behind
@@ -112,9 +122,9 @@ fn removed_log_name(pid: Pid, location: Location, wanted: Wanted) -> Text? {
 
 // A process in a container knows the folder by another path, which is followed from its own root.
 fn is_log_folder(pid: Pid, path: Str, wanted: Wanted) -> Bool {
-  if path == wanted.folder_path { return true }
+  if path == wanted.log_folder.path { return true }
   details = file_details.metadata(system.any_path("/proc/{pid}/root{path}"), follow: true)
-  details is some(found) and folder.id_of(found) == wanted.folder
+  details is some(found) and folder.id_of(found) == wanted.log_folder.id
 }
 
 data Info { offset: ByteCount, flags: Int }
