@@ -205,18 +205,27 @@ test "a reader whose speed is unknown isn't said to be safe from retention" with
   })
 }
 
-test "a failing disk gives an error or a true report" with scenarios {
+test "a failure of any one file operation is reported" with scenarios {
   with_machine(() => {
     start_reader(11, "a.2", 100)
-    call = each(0..120)  // A run makes fewer calls than that, so the last ones meet no fault.
-    main_host().edit_disk(disk => { disk.failing_calls = [call] })
-    result = run_command("logs 11")
-    row = line_of(result, "11")
-    match result.exit_code {
-      0 => expect row.starts_with("11 importer a.2 100 134 0 ")
-      2 => expect result.stdout == ""
-      else => expect result.exit_code == 3 and row.contains("unknown")
+    for call in 0..1000 {
+      main_host().edit_disk(disk => { disk.failing_calls = [call] })
+      result = run_command("logs 11")
+      row = line_of(result, "11")
+      if not main_host().edit_disk(disk => disk.failing_calls.is_empty()) {
+        // The run ended before that call, so every one has had its turn.
+        expect result.exit_code == 0 and row.starts_with("11 importer a.2 100 134 0 ")
+        return
+      }
+
+      if result.exit_code == 2 {
+        expect result.stdout == "" and result.stderr.starts_with("behind: ")
+      } else {
+        expect result.exit_code == 3 and row.contains("unknown")
+      }
     }
+
+    panic("a run makes far fewer calls")
   })
 }
 
