@@ -34,6 +34,23 @@ pub fn locate(history: History, open_logs: [OpenLog]) -> Position {
   // A reader with no log open is never taken to be anywhere.
   claim if open_logs.is_empty() { result == :unknown(:no_log_open) }
 
+  // For logs that are in the folder, the whole answer follows from one of the descriptors.
+  claim if result is :known(place, backlog) and open_logs.all(open => open.removed is none) {
+    open_logs.any(open => open.id == place.file.id and open.offset == place.offset)
+      and place.earlier < history.generations.size
+      and place.file == history.generations[place.earlier].file
+      and backlog == history.generations[place.earlier..].sum(each => each.file.size) - place.offset
+  }
+
+  // No descriptor is overlooked.
+  claim if result is :known(place, _) {
+    every open in open_logs {
+      if place_of(history, open) is some(other) and other.offset != other.file.size {
+        place.earlier <= other.earlier
+      }
+    }
+  }
+
   position_among(history.generations, open_logs.filter_map(open => place_of(history, open)))
 }
 
