@@ -1,9 +1,12 @@
 # Notes
 
 ## Open questions
-- The spec doesn't say where the retention schedule comes from. It's given on the command line.
-- The spec doesn't say how generations are named. The order comes from rotation numbers or dates in
-  the names, or else from when each file was last written.
+- The spec doesn't say where the retention schedule comes from. It's given by `--keep`, `--max-age`
+  and `--rotate-every`. With neither limit, the report says that retention wasn't checked.
+- The spec doesn't say how generations are named, or whether the folder has other files. The rules
+  under Order are a guess at the usual schemes.
+- Should a compressed generation count at its original size? It counts at its size on disk, and the
+  report says so. A backlog that includes one is then too small for a reader that unpacks it first.
 
 ## Rules that must always hold
 1. A reader's backlog is the rest of its current file plus every later generation.
@@ -12,3 +15,34 @@
 4. A log is listed as passed only when every reader that I named was seen beyond it.
 5. If retention will remove a log before a reader gets there at its present speed, I'm warned.
 6. Measuring changes no log and disturbs no reader.
+
+## Other rules
+### Order
+- Every regular file directly in the folder is a generation, unless it's hidden or `--match` leaves
+  it out. Links are followed, and a file with several names counts once.
+- Names such as `a.log.3` count backward, and names such as `a.log-2027010708` or
+  `a-2027-01-07.log` count forward. The largest such series is the log, and its plain name comes last.
+- Where names and times of last write disagree, times win, and those files' places are in doubt.
+- A file that's named otherwise is placed by its time, and its place is in doubt.
+- With no such series, or with `--trust times`, times give the order. Ties and empty files are in doubt.
+- A file in doubt counts in backlogs, but is never passed. While a reader is in one, nothing is passed.
+
+### Positions
+- Only descriptors that can read count, and not one that's open for reading and appending.
+- A reader with several logs open is at the earliest. It has left one that it read to the end only if
+  it also has the very next one open.
+- A log that was removed from the folder is still a position while it's open. It's placed by its time,
+  and its compressed copy is neither passed nor counted in that reader's backlog.
+- A position is also unknown if the offset is past the end of the file, if the reader has a rotated
+  log of this name open in another folder, or if another process takes its number between the looks.
+- Only the named process is looked at, and not its children. A number that's given twice counts once.
+- The report describes the second look. A look is retried for about half a second if names change
+  during it, and then the command fails.
+
+### Speeds and retention
+- A reader is gaining if it read something and its backlog shrank between the looks.
+- Its speed is unknown if it moved backward, or if a log ahead of it was removed, compressed or cut
+  short meanwhile. Retention then isn't checked for it, and the report says so.
+- The next rotation is taken to be one period after the last write to the newest rotated log.
+- Only generations that exist now are forecast. The file that a reader has open isn't at risk, and nor
+  is an empty one. Arriving just as a log is removed counts as too late.
