@@ -23,6 +23,11 @@ pub data Generation {
 pub data History { generations: List<Generation>, series: Series? }
 
 pub fn order(logs: [LogFile], trust: Trust?) -> History {
+  // Every file is there exactly once, just as it was listed under one of its names.
+  claim every log in logs { result.generations.any(each => each.file.id == log.id) }
+  claim result.generations.all_distinct(each => each.file.id)
+  claim every each in result.generations { logs.has(each.file) }
+
   series = main_series(logs)
   unordered = without_aliases(logs.map(log => classify(log, series)))
   if series is none or trust == :times {
@@ -52,6 +57,10 @@ fn classify(file: LogFile, series: Series?) -> Generation {
 
 // Links can give a file several names. It counts once, under the one that says most.
 fn without_aliases(generations: [Generation]) -> List<Generation> {
+  claim result.all_distinct(each => each.file.id)
+  claim every each in generations { result.any(kept => kept.file.id == each.file.id) }
+  claim every kept in result { generations.has(kept) }
+
   var seen = Set<FileId>(), kept = List<Generation>()
   for each in generations.sorted_by(each => (each.rank is none, not each.is_live)) {
     if seen.add(each.file.id) { kept.push(each) }
@@ -63,6 +72,8 @@ fn without_aliases(generations: [Generation]) -> List<Generation> {
 // The live file always comes last, since a writer may go on writing to the one before it until it's
 // told to reopen. For the same reason, an empty file's time only says when it was made.
 fn order_by_times(generations: [Generation]) -> List<Generation> {
+  claim is_permutation(undoubted(result), undoubted(generations))
+
   var ordered =
     generations.sorted_by(each => (each.is_live, each.file.modified, each.file.name[..]))
   for edit each in ordered {
@@ -75,6 +86,9 @@ fn order_by_times(generations: [Generation]) -> List<Generation> {
 
 // A file outside the series may be a generation that someone renamed, so it's placed by its time.
 fn order_by_names(generations: [Generation], checks_times: Bool) -> List<Generation> {
+  proved require every each in generations { each.rank is none or not each.is_live }
+  claim is_permutation(undoubted(result), undoubted(generations))
+
   var rotated = generations.filter(each => each.rank is not none)
   rotated.sort_by(each => copy each.rank else [])
   doubt_ties(edit rotated, (a, b) => a.rank == b.rank)
@@ -85,11 +99,41 @@ fn order_by_names(generations: [Generation], checks_times: Bool) -> List<Generat
 
   var strays = generations.filter(each => each.rank is none and not each.is_live)
   strays.sort_by(each => each.file.modified)
+  doubt_strays(edit strays)
+
+  live = generations.filter(each => each.is_live)
+  spec named = generations.filter(each => each.rank is not none)
+  spec others = generations.filter(each => each.rank is none and not each.is_live)
+  prove is_permutation(named + others + live, generations)
+  prove is_permutation(undoubted(rotated), undoubted(named))
+  prove is_permutation(undoubted(strays), undoubted(others))
+  prove is_permutation(undoubted(named + others + live), undoubted(generations))
+  prove undoubted(named + others + live) == undoubted(named) + undoubted(others) + undoubted(live)
+  prove undoubted(rotated + strays) == undoubted(rotated) + undoubted(strays)
+  merged = merge_by_time(rotated, strays)
+  prove is_permutation(undoubted(merged), undoubted(rotated + strays))
+  prove is_permutation(undoubted(merged), undoubted(named) + undoubted(others))
+  prove undoubted(merged + live) == undoubted(merged) + undoubted(live)
+  prove is_permutation(undoubted(merged + live), undoubted(named + others + live))
+  merged + live
+}
+
+fn doubt_strays(edit strays: [Generation]) {
+  claim undoubted(strays) == undoubted(old strays)
+
   for edit stray in strays { stray.doubt = :other_name }
+}
+
+fn merge_by_time(rotated: [Generation], strays: [Generation]) -> List<Generation> {
+  claim is_permutation(result, rotated + strays)
 
   var ordered = List<Generation>(), placed = 0
-  for each in rotated {
+  for at, each in rotated {
+    invariant is_permutation(ordered, rotated[..at] + strays[..placed])
+
     while placed < strays.size and strays[placed].file.modified < each.file.modified {
+      invariant is_permutation(ordered, rotated[..at] + strays[..placed])
+
       ordered.push(strays[placed])
       placed += 1
     }
@@ -98,10 +142,12 @@ fn order_by_names(generations: [Generation], checks_times: Bool) -> List<Generat
   }
 
   ordered.extend(strays[placed..])
-  ordered + generations.filter(each => each.is_live)
+  ordered
 }
 
 fn doubt_ties(edit ordered: [Generation], is_tie: fn(Generation, Generation) -> Bool) {
+  claim undoubted(ordered) == undoubted(old ordered)
+
   for at in 1..ordered.size {
     if is_tie(ordered[at - 1], ordered[at]) {
       ordered[at - 1].doubt = :tie
@@ -113,6 +159,8 @@ fn doubt_ties(edit ordered: [Generation], is_tie: fn(Generation, Generation) -> 
 // Doubts both files of every pair whose times are in the opposite order to their names. An empty
 // file casts no doubt on another, since the one before it may have been written after it was made.
 fn doubt_disputes(edit rotated: [Generation]) {
+  claim undoubted(rotated) == undoubted(old rotated)
+
   var latest: Moment? = none
   for edit each in rotated {
     if latest is some(time) and each.file.modified < time {
@@ -181,4 +229,8 @@ fn History.surely_follows(self, removed: LogFile, count: Size) -> Bool {
     (each.file.size == 0 or each.file.modified < removed.modified)
       and not (each.rank is some(rank) and named.rank is some(own) and rank >= own)
   })
+}
+
+spec fn undoubted(generations: [Generation]) -> [Generation] {
+  generations.map(each => Generation { ..each, doubt: none })
 }
