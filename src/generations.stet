@@ -28,6 +28,8 @@ pub fn order(logs: [LogFile], trust: Trust?) -> History {
   claim result.generations.all_distinct(each => each.file.id)
   claim every each in result.generations { logs.has(each.file) }
 
+  claim is_in_order(result.generations, trust)
+
   series = main_series(logs)
   unordered = without_aliases(logs.map(log => classify(log, series)))
   if series is none or trust == :times {
@@ -35,6 +37,22 @@ pub fn order(logs: [LogFile], trust: Trust?) -> History {
   }
 
   History { generations: order_by_names(unordered, checks_times: trust is none), series }
+}
+
+// The live log comes last. Times order the others, unless names are trusted or have to break a tie.
+pub spec fn precedes(a: Generation, b: Generation, trust: Trust?) -> Bool {
+  if a.is_live or b.is_live { return not a.is_live }
+  if trust != :names and a.file.modified != b.file.modified {
+    return a.file.modified < b.file.modified
+  }
+
+  trust != :times and a.rank is some(first) and b.rank is some(second) and first < second
+}
+
+pub spec fn is_in_order(generations: [Generation], trust: Trust?) -> Bool {
+  every j in 0..generations.size {
+    every i in 0..j { not precedes(generations[j], generations[i], trust) }
+  }
 }
 
 // The series that has the most files.
@@ -73,6 +91,7 @@ fn without_aliases(generations: [Generation]) -> List<Generation> {
 // told to reopen. For the same reason, an empty file's time only says when it was made.
 fn order_by_times(generations: [Generation]) -> List<Generation> {
   claim is_permutation(undoubted(result), undoubted(generations))
+  claim is_in_order(result, :times)
 
   var ordered =
     generations.sorted_by(each => (each.is_live, each.file.modified, each.file.name[..]))
@@ -88,18 +107,26 @@ fn order_by_times(generations: [Generation]) -> List<Generation> {
 fn order_by_names(generations: [Generation], checks_times: Bool) -> List<Generation> {
   proved require every each in generations { each.rank is none or not each.is_live }
   claim is_permutation(undoubted(result), undoubted(generations))
+  claim is_in_order(result, if checks_times { none } else { :names })
 
   var rotated = generations.filter(each => each.rank is not none)
   rotated.sort_by(each => copy each.rank else [])
+  prove every each in rotated { each.rank is not none and not each.is_live }
+  prove is_in_order(rotated, :names)
   doubt_ties(edit rotated, (a, b) => a.rank == b.rank)
+  prove is_in_order(rotated, :names)
   if checks_times {
     doubt_disputes(edit rotated)
+    prove is_in_order(rotated, :names)
+    prove every each in rotated { each.rank is not none and not each.is_live }
     rotated.sort_by(each => each.file.modified)  // Times win, since renaming doesn't change them.
+    prove is_in_order(rotated, none)
   }
 
   var strays = generations.filter(each => each.rank is none and not each.is_live)
   strays.sort_by(each => each.file.modified)
   doubt_strays(edit strays)
+  prove is_in_order(strays, none)
 
   live = generations.filter(each => each.is_live)
   spec named = generations.filter(each => each.rank is not none)
@@ -125,14 +152,30 @@ fn doubt_strays(edit strays: [Generation]) {
 }
 
 fn merge_by_time(rotated: [Generation], strays: [Generation]) -> List<Generation> {
+  proved require every each in rotated + strays { not each.is_live }
+  proved require every each in strays { each.rank is none }
   claim is_permutation(result, rotated + strays)
+  claim if is_in_order(rotated, :names) { is_in_order(result, :names) }
+  claim if is_in_order(rotated, none) and is_in_order(strays, none) { is_in_order(result, none) }
 
   var ordered = List<Generation>(), placed = 0
   for at, each in rotated {
     invariant is_permutation(ordered, rotated[..at] + strays[..placed])
+    invariant if is_in_order(rotated, none) and is_in_order(strays, none) {
+      is_in_order(ordered, none) and every done in ordered {
+        (every next in rotated[at..] { not precedes(next, done, none) })
+          and every next in strays[placed..] { not precedes(next, done, none) }
+      }
+    }
 
     while placed < strays.size and strays[placed].file.modified < each.file.modified {
       invariant is_permutation(ordered, rotated[..at] + strays[..placed])
+      invariant if is_in_order(rotated, none) and is_in_order(strays, none) {
+        is_in_order(ordered, none) and every done in ordered {
+          (every next in rotated[at..] { not precedes(next, done, none) })
+            and every next in strays[placed..] { not precedes(next, done, none) }
+        }
+      }
 
       ordered.push(strays[placed])
       placed += 1
