@@ -32,7 +32,8 @@
 - A reader with several logs open is at the earliest. It has left one that it read to the end only if
   it also has the very next one open.
 - A log that was removed from the folder is still a position while it's open. It's placed by its time,
-  and its compressed copy is neither passed nor counted in that reader's backlog.
+  and its compressed copy is neither passed nor counted in that reader's backlog. Another
+  removed log that it has open counts once, if it's later or was last written at the same time.
 - A position is also unknown if the offset is past the end of the file, if the reader has a rotated
   log of this name open in another folder, or if another process takes its number between the looks.
 - Only the named process is looked at, and not its children. A number that's given twice counts once.

@@ -242,7 +242,27 @@ pub data Gap { earlier: Size, later_from: Size, is_sure: Bool }
 
 // The name that it had last may be several rotations old, so it's placed by its time.
 pub fn History.gap_of(self, removed: LogFile) -> Gap {
-  claim result.earlier <= result.later_from <= @generations.size
+  claim result.earlier <= result.later_from <= min(result.earlier + 1, @generations.size)
+
+  // Only a compressed file that was written in the same second is taken for its copy.
+  claim every each in @generations[result.earlier..result.later_from] {
+    names.is_compressed(each.file.name)
+      and each.file.modified <= removed.modified
+      and removed.modified - each.file.modified < 1s
+  }
+
+  // With no copy, the gap is just after the last rotated log that has older data.
+  claim if result.earlier == result.later_from {
+    (every each in @generations[result.later_from..] { not has_older_data(each, removed) })
+      and (result.earlier == 0 or has_older_data(@generations[result.earlier - 1], removed))
+  }
+
+  // Its place is only sure if all that's before it is older, or empty.
+  claim if result.is_sure {
+    every each in @generations[..result.earlier] {
+      each.file.size == 0 or each.file.modified < removed.modified
+    }
+  }
 
   if @generations.find_where(each => is_compressed_copy(each.file, removed)) is some(at) {
     return Gap { earlier: at, later_from: at + 1, is_sure: @surely_follows(removed, at) }
@@ -254,6 +274,12 @@ pub fn History.gap_of(self, removed: LogFile) -> Gap {
 
   earlier = if last_earlier is some(at) { at + 1 } else { 0 }
   Gap { earlier, later_from: earlier, is_sure: @surely_follows(removed, earlier) }
+}
+
+spec fn has_older_data(generation: Generation, removed: LogFile) -> Bool {
+  not generation.is_live
+    and generation.file.size > 0
+    and generation.file.modified < removed.modified
 }
 
 // Compressors keep a file's time, though some only to the second.

@@ -42,6 +42,12 @@ pub fn locate(history: History, open_logs: [OpenLog]) -> Position {
       and backlog == history.generations[place.earlier..].sum(each => each.file.size) - place.offset
   }
 
+  // Removed logs count too, for a reader that has them open.
+  claim if result is :known(place, backlog) {
+    open_logs.any(open => place_of(history, open) == place)
+      and backlog == bytes_left(history.generations, place, places_of(history, open_logs))
+  }
+
   // No descriptor is overlooked.
   claim if result is :known(place, _) {
     every open in open_logs {
@@ -51,7 +57,43 @@ pub fn locate(history: History, open_logs: [OpenLog]) -> Position {
     }
   }
 
-  position_among(history.generations, open_logs.filter_map(open => place_of(history, open)))
+  position_among(history.generations, places_of(history, open_logs))
+}
+
+fn places_of(history: History, open_logs: [OpenLog]) -> List<Place> {
+  claim every place in result { open_logs.any(open => place_of(history, open) == place) }
+  claim every open in open_logs {
+    if place_of(history, open) is some(place) { result.has(place) }
+  }
+
+  open_logs.filter_map(open => place_of(history, open))
+}
+
+// The rest of the current file, every later generation, and once each, the later removed logs.
+spec fn bytes_left(generations: [Generation], current: Place, open: [Place]) -> Int {
+  current.file.size
+    - current.offset
+    + generations[current.later_from..].sum(each => each.file.size)
+    + later_removed_bytes(current, open)
+}
+
+spec fn later_removed_bytes(current: Place, open: [Place]) -> Int {
+  last = open.last() else return 0
+  others = open[..open.size - 1]
+  is_repeat =
+    others.any(other => other.file.id == last.file.id and is_later_removed(other, current))
+  later_removed_bytes(current, others)
+    + if is_later_removed(last, current) and not is_repeat { last.file.size } else { 0 }
+}
+
+// Another log, which has left nothing in the folder, and isn't known to come before the current
+// one.
+spec fn is_later_removed(other: Place, current: Place) -> Bool {
+  other.is_removed
+    and other.earlier == other.later_from
+    and other.file.id != current.file.id
+    and other.earlier >= current.later_from
+    and (other.earlier > current.earlier or other.file.modified >= current.file.modified)
 }
 
 pub fn place_of(history: History, open: OpenLog) -> Place? {
@@ -65,6 +107,14 @@ pub fn place_of(history: History, open: OpenLog) -> Place? {
       and place.earlier < history.generations.size
       and place.file == history.generations[place.earlier].file
       and place.later_from == place.earlier + 1
+  }
+
+  // One that has been removed is placed in the gap that it left.
+  claim if result is some(place) and open.removed is some(file) {
+    place.file == file
+      and place.offset == open.offset
+      and Gap { earlier: place.earlier, later_from: place.later_from, is_sure: place.is_sure }
+        == history.gap_of(file)
   }
 
   if open.removed is some(file) {
@@ -84,6 +134,7 @@ pub fn place_of(history: History, open: OpenLog) -> Place? {
 }
 
 fn position_among(generations: [Generation], places: [Place]) -> Position {
+  proved require every each in places { each.earlier <= each.later_from <= each.earlier + 1 }
   claim (result == :unknown(:no_log_open)) == places.is_empty()
   claim if not places.is_empty() and places.all(place => place.offset <= place.file.size) {
     result is :known(_, _)
@@ -93,11 +144,7 @@ fn position_among(generations: [Generation], places: [Place]) -> Position {
   claim if result is :known(place, backlog) {
     places.has(place)
       and place.offset <= place.file.size
-      and backlog
-        == place.file.size
-          - place.offset
-          + generations[place.later_from..].sum(each => each.file.size)
-          + removed_bytes_after(place, places)
+      and backlog == bytes_left(generations, place, places)
   }
 
   // A reader is never put beyond a log that it has open and hasn't finished.
@@ -121,15 +168,26 @@ pub fn backlog_from(generations: [Generation], place: Place) -> Int {
 }
 
 // A later log that's been removed is still there for a reader that has it open. If it left a
-// compressed copy, that's counted instead.
+// compressed copy, that's counted instead. One that ties with the reader's own counts as later.
 fn removed_bytes_after(place: Place, places: [Place]) -> Int {
+  proved require place.earlier <= place.later_from <= place.earlier + 1
+  claim result == later_removed_bytes(place, places)
   claim if places.all(other => not other.is_removed) { result == 0 }
 
-  later = places.filter(other => {
-    other.is_removed and other.earlier == other.later_from and place.is_before(other)
-  })
+  var counted = Set<FileId>(), bytes = 0
+  for at, other in places {
+    invariant bytes == later_removed_bytes(place, places[..at])
+    invariant every id: FileId {
+      counted.has(id)
+        == places[..at].any(done => done.file.id == id and is_later_removed(done, place))
+    }
 
-  Map.of(later, other => (other.file.id, Int(other.file.size))).values().sum()
+    if not other.is_removed or other.earlier != other.later_from { continue }
+    if other.file.id == place.file.id or other.is_before(place) { continue }
+    if counted.add(other.file.id) { bytes += other.file.size }
+  }
+
+  bytes
 }
 
 fn Place.file_order(self) -> (Int, Int, Int) { (@earlier, @later_from, @file.modified.micros()) }

@@ -50,6 +50,16 @@ test "later logs that are removed but open count once each" {
   expect summary(opened + [removed_log(log("a.4", 10, 100_000, 330m), 0)]) == "a.4 151243"
 }
 
+test "a removed log that was written at the same time as the reader's still counts" {
+  (current, tied) = (log("a.4", 8, 50_000, 210m), log("a.5", 9, 700_000, 210m))
+  expect summary([removed_log(current, 0), removed_log(tied, 0)]) == "a.4 751234"
+}
+
+test "a removed log that's open twice counts once, even if it's written to meanwhile" {
+  opened = [removed_log(log("a", 8, 500, 2s), 100), removed_log(log("a", 8, 500, 1s), 100)]
+  expect summary(opened) == "a 404"
+}
+
 test "a removed log's compressed copy is neither before it nor after it" {
   var logs = four_logs()
   logs[1] = log("a.2.gz", 7, 15, each(90m, 90m - 5us))
