@@ -7,6 +7,9 @@
   under Order are a guess at the usual schemes.
 - Should a compressed generation count at its original size? It counts at its size on disk, and the
   report says so. A backlog that includes one is then too small for a reader that unpacks it first.
+- Is a reader "seen beyond" a log while it also has an unfinished file open whose place is in doubt?
+  That file may be an older generation, so the safer answer is taken: nothing is passed. An importer
+  that keeps a state file open in the log folder then needs `--match`.
 
 ## Rules that must always hold
 1. A reader's backlog is the rest of its current file plus every later generation.
@@ -25,7 +28,8 @@
 - Where names and times of last write disagree, times win, and those files' places are in doubt.
 - A file that's named otherwise is placed by its time, and its place is in doubt.
 - With no such series, or with `--trust times`, times give the order. Ties and empty files are in doubt.
-- A file in doubt counts in backlogs, but is never passed. While a reader is in one, nothing is passed.
+- A file in doubt counts in backlogs, but is never passed. While a reader is in one, or has one open
+  that it hasn't finished, nothing is passed.
 
 ### Positions
 - Only descriptors that can read count, and not one that's open for reading and appending.

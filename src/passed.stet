@@ -14,6 +14,11 @@ pub fn find(generations: [Generation], positions: [Position]) -> List<Bool> {
     }
   }
 
+  // One reader whose own place is in doubt keeps every generation from being passed.
+  claim if positions.any(each => each is :known(place, _) and not place.is_sure) {
+    not result.has(true)
+  }
+
   // The log that may still be written to is never passed, and nor is one whose place is in doubt.
   claim every at, is_passed in result {
     if is_passed { at < generations.size - 1 and generations[at].doubt is none }

@@ -41,3 +41,11 @@ test "touching an old log doesn't make later ones passed" {
   logs[0] = log("a.3", 1, 1000, 1s)
   expect passed_names([each(1, 2, 3)], logs) == ""
 }
+
+test "a reader that hasn't finished a file in doubt passes nothing, whatever else it has open" {
+  // This may well be the oldest generation, renamed and touched.
+  history = generations.order(four_logs() + [log("kept", 5, 9, 1m)], none)
+  (offset, count) = each((8, 0), (9, 2))
+  reader = position.locate(history, [open_log(3, 0), open_log(5, offset)])
+  expect find(history.generations, [reader]).count(is_passed => is_passed) == count
+}

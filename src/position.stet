@@ -44,7 +44,7 @@ pub fn locate(history: History, open_logs: [OpenLog]) -> Position {
 
   // Removed logs count too, for a reader that has them open.
   claim if result is :known(place, backlog) {
-    open_logs.any(open => place_of(history, open) == place)
+    open_logs.any(open => place_of(history, open) is some(own) and is_same_spot(own, place))
       and backlog == bytes_left(history.generations, place, places_of(history, open_logs))
   }
 
@@ -55,6 +55,23 @@ pub fn locate(history: History, open_logs: [OpenLog]) -> Position {
         place.earlier <= other.earlier
       }
     }
+  }
+
+  // A position is in doubt if the reader has yet to finish any log whose place is.
+  claim if result is :known(place, _) and place.is_sure {
+    every open in open_logs {
+      if place_of(history, open) is some(other) { other.is_sure or other.offset == other.file.size }
+    }
+  }
+
+  // It's only in doubt if the reader has such a log open.
+  claim if result is :known(place, _) and not place.is_sure {
+    open_logs.any(open => place_of(history, open) is some(other) and not other.is_sure)
+  }
+
+  // A reader that's at a file in doubt is in doubt itself, even at the end of it.
+  claim if result is :known(place, _) and place.is_sure and not place.is_removed {
+    place.earlier < history.generations.size and history.generations[place.earlier].doubt is none
   }
 
   position_among(history.generations, places_of(history, open_logs))
@@ -68,6 +85,8 @@ fn places_of(history: History, open_logs: [OpenLog]) -> List<Place> {
 
   open_logs.filter_map(open => place_of(history, open))
 }
+
+spec fn is_same_spot(a: Place, b: Place) -> Bool { Place { ..a, is_sure: b.is_sure } == b }
 
 // The rest of the current file, every later generation, and once each, the later removed logs.
 spec fn bytes_left(generations: [Generation], current: Place, open: [Place]) -> Int {
@@ -107,6 +126,7 @@ pub fn place_of(history: History, open: OpenLog) -> Place? {
       and place.earlier < history.generations.size
       and place.file == history.generations[place.earlier].file
       and place.later_from == place.earlier + 1
+      and place.is_sure == (history.generations[place.earlier].doubt is none)
   }
 
   // One that has been removed is placed in the gap that it left.
@@ -142,7 +162,7 @@ fn position_among(generations: [Generation], places: [Place]) -> Position {
 
   // The backlog is the rest of the current file plus every later generation.
   claim if result is :known(place, backlog) {
-    places.has(place)
+    places.any(own => is_same_spot(own, place) and (own.is_sure or not place.is_sure))
       and place.offset <= place.file.size
       and backlog == bytes_left(generations, place, places)
   }
@@ -154,11 +174,22 @@ fn position_among(generations: [Generation], places: [Place]) -> Position {
     }
   }
 
+  claim if result is :known(place, _) {
+    if place.is_sure {
+      every other in places { other.is_sure or other.offset == other.file.size }
+    } else {
+      places.any(other => not other.is_sure)
+    }
+  }
+
   place = places.min_by(place => (is_left_behind(place, places), place.file_order(), place.offset))
     else return :unknown(:no_log_open)
   if place.offset > place.file.size { return :unknown(:cut_short) }
 
-  :known(place, backlog_from(generations, place) + removed_bytes_after(place, places))
+  // An unfinished log whose place is in doubt may really be the earliest.
+  is_sure = place.is_sure and places.all(other => other.is_sure or other.offset == other.file.size)
+  current = Place { ..place, is_sure }
+  :known(current, backlog_from(generations, current) + removed_bytes_after(current, places))
 }
 
 pub fn backlog_from(generations: [Generation], place: Place) -> Int {
