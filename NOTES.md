@@ -10,6 +10,10 @@
 - Is a reader "seen beyond" a log while it also has an unfinished file open whose place is in doubt?
   That file may be an older generation, so the safer answer is taken: nothing is passed. An importer
   that keeps a state file open in the log folder then needs `--match`.
+- Rule 2 and "times win" conflict if another file was written to after the live log's last write. The
+  live log comes last until it's rotated, and then its time puts it before that file, so the backlog
+  of a reader in either can change. If that file is a rotated log, the two are reported as disputed,
+  and `--trust names` keeps the backlog. If it's named otherwise, `--match` does. Should names win?
 
 ## Rules that must always hold
 1. A reader's backlog is the rest of its current file plus every later generation.

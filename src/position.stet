@@ -34,6 +34,19 @@ pub fn locate(history: History, open_logs: [OpenLog]) -> Position {
   // A reader with no log open is never taken to be anywhere.
   claim if open_logs.is_empty() { result == :unknown(:no_log_open) }
 
+  // One that has a log open is placed, unless an offset is past the end of its file.
+  claim if open_logs.any(open => place_of(history, open) is not none) {
+    result is :known(_, _)
+      or open_logs.any(open => place_of(history, open) is some(own) and own.offset > own.file.size)
+  }
+
+  // Of several logs in the folder, the reader is at the earliest that it hasn't left.
+  claim if result is :known(place, _)
+      and open_logs.all(open => open.removed is none)
+      and history.generations.all_distinct(each => each.file.id) {
+    is_earliest(history.generations, open_logs, place.earlier, place.offset)
+  }
+
   // For logs that are in the folder, the whole answer follows from one of the descriptors.
   claim if result is :known(place, backlog) and open_logs.all(open => open.removed is none) {
     open_logs.any(open => open.id == place.file.id and open.offset == place.offset)
@@ -74,7 +87,24 @@ pub fn locate(history: History, open_logs: [OpenLog]) -> Position {
     place.earlier < history.generations.size and history.generations[place.earlier].doubt is none
   }
 
-  position_among(history.generations, places_of(history, open_logs))
+  places = places_of(history, open_logs)
+  prove if open_logs.all(open => open.removed is none)
+      and history.generations.all_distinct(each => each.file.id) {
+    places.all(each => is_in_folder(history.generations, each))
+      and (every each in places {
+        progress(each, places).0
+          == has_left(history.generations, open_logs, each.earlier, each.offset)
+      })
+      and every open in open_logs {
+        every at, each in history.generations {
+          if each.file.id == open.id {
+            places.any(own => own.earlier == at and own.offset == open.offset)
+          }
+        }
+      }
+  }
+
+  position_among(history.generations, places)
 }
 
 fn places_of(history: History, open_logs: [OpenLog]) -> List<Place> {
@@ -84,6 +114,44 @@ fn places_of(history: History, open_logs: [OpenLog]) -> List<Place> {
   }
 
   open_logs.filter_map(open => place_of(history, open))
+}
+
+pub spec fn is_earliest(
+  generations: [Generation],
+  open_logs: [OpenLog],
+  at: Int,
+  offset: Int,
+) -> Bool {
+  every open in open_logs {
+    every other, each in generations {
+      if each.file.id == open.id {
+        (has_left(generations, open_logs, at, offset), at, offset)
+          <= (has_left(generations, open_logs, other, open.offset), other, open.offset)
+      }
+    }
+  }
+}
+
+// The reader has read the generation to its end, and has the very next one open.
+pub spec fn has_left(
+  generations: [Generation],
+  open_logs: [OpenLog],
+  at: Int,
+  offset: Int,
+) -> Bool {
+  0 <= at < generations.size - 1
+    and offset == generations[at].file.size
+    and open_logs.any(open => open.id == generations[at + 1].file.id)
+}
+
+// The same order as in `is_earliest`, for the descriptors' places.
+spec fn progress(place: Place, open: [Place]) -> (Bool, Int, Int) {
+  is_left = place.offset == place.file.size and open.any(next => next.earlier == place.earlier + 1)
+  (is_left, place.earlier, place.offset)
+}
+
+spec fn is_in_folder(generations: [Generation], place: Place) -> Bool {
+  place.later_from == place.earlier + 1 and generations.get(place.earlier)?.file == place.file
 }
 
 spec fn is_same_spot(a: Place, b: Place) -> Bool { Place { ..a, is_sure: b.is_sure } == b }
@@ -180,6 +248,10 @@ fn position_among(generations: [Generation], places: [Place]) -> Position {
     } else {
       places.any(other => not other.is_sure)
     }
+  }
+
+  claim if result is :known(place, _) and places.all(each => is_in_folder(generations, each)) {
+    every other in places { progress(place, places) <= progress(other, places) }
   }
 
   place = places.min_by(place => (is_left_behind(place, places), place.file_order(), place.offset))
