@@ -43,7 +43,8 @@
   and its compressed copy is neither passed nor counted in that reader's backlog. Another
   removed log that it has open counts once, if it's later or was last written at the same time.
 - A position is also unknown if the offset is past the end of the file, if the reader has a rotated
-  log of this name open in another folder, or if another process takes its number between the looks.
+  log of this name open in another folder, or if another process takes its number meanwhile. That
+  can't be ruled out for a reader whose descriptors couldn't be read at the first look.
 - Only the named process is looked at, and not its children. A number that's given twice counts once.
 - The report describes the second look. A look is retried for about half a second if names change
   during it, and then the command fails.

@@ -3,6 +3,7 @@ import ./generations { Generation }
 import ./look { Look, Reader }
 import ./pace { Speed }
 import ./passed
+import ./position { Unknown }
 import ./retention { Risk, Schedule }
 
 // `risks` is none if there's no schedule, position or speed to forecast from.
@@ -18,10 +19,19 @@ pub data Findings {
 pub fn of(first: Look, second: Look, schedule: Schedule, now: Moment) -> Findings {
   require first.readers.size == second.readers.size
 
+  claim result.readers.size == second.readers.size
+
   // Every reader that was looked at has a say in what's passed.
   claim every at, is_passed in result.is_passed {
     if is_passed {
       every reader in second.readers { reader.position is :known(place, _) and at < place.earlier }
+    }
+  }
+
+  // Nothing is passed if a process that's there now isn't known to be the one that was there first.
+  claim every at, reader in second.readers {
+    if reader.process is some(process) and first.readers[at].process?.started != process.started {
+      result.readers[at].reader.position is :unknown(_) and not result.is_passed.has(true)
     }
   }
 
@@ -50,13 +60,14 @@ fn forecast(
 
 // A process that took a reader's number between the looks says nothing about that reader.
 fn unless_replaced(before: Reader, after: Reader) -> Reader {
-  is_replaced = match (before.process, after.process) {
-    (some(was), some(now)) => was.started != now.started
-    (none, some(_)) => before.position == :unknown(:not_running)
-    (_, none) => false
+  now = after.process else return after
+  why: Unknown = match before.process {
+    some(was) if was.started == now.started => return after
+    some(_) => :replaced
+    none => if before.position == :unknown(:not_running) { :replaced } else { :unidentified }
   }
 
-  if is_replaced { Reader { ..after, position: :unknown(:replaced) } } else { after }
+  Reader { ..after, position: :unknown(why) }
 }
 
 pub fn Findings.is_anything_unknown(self) -> Bool {

@@ -72,9 +72,23 @@ fn scan_until_steady<E>(scan: fn() -> List<OpenLog> fails E) -> List<OpenLog>? {
 }
 
 fn sight(pid: Pid, wanted: Wanted) -> Sighting {
+  claim before proc.identify(asked) { asked == pid }
+  claim before proc.open_logs(asked, _) { asked == pid and proc.identify returned _ }
+
+  // The same process had the number before its descriptors were read, and after.
+  claim if result is :seen(process, open_logs) {
+    (every proc.identify(_) returned found { found.started == process.started })
+      and last proc.open_logs returned open_logs
+  }
+
+  claim if result is :seen(_, _) {
+    after proc.open_logs(_, _) returned _ { proc.identify returned _ }
+  }
+
   {
     process = proc.identify(pid)
     open_logs = scan_until_steady(() => proc.open_logs(pid, wanted))
+    if proc.identify(pid).started != process.started { return :missed(:replaced) }
     if open_logs is some(found) { Sighting.seen(process, found) } else { :missed(:restless) }
   } catch failure {
     match failure {

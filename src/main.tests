@@ -238,6 +238,21 @@ test "a process that takes a reader's number isn't that reader" with scenarios {
   })
 }
 
+test "nor is it if the reader's descriptors couldn't be read at the first look" with scenarios {
+  with_machine(() => {
+    start_process(11, started: 0)
+    denied = each("/proc/11/fd", "/proc/11/stat")
+    main_host().edit_disk(disk => { disk.denied = [denied] })
+    result = run_during("logs 11", () => {
+      main_host().edit_disk(disk => { disk.denied = [] })
+      start_reader(11, "a", 4)
+    })
+
+    expect result.exit_code == 3 and result.stdout.count("  passed\n") == 0
+    expect line_of(result, "11").ends_with("so another process may have taken its number")
+  })
+}
+
 test "--match leaves other files out" with scenarios {
   with_machine(() => {
     write_log("notes", 5000, 1m)

@@ -24,6 +24,7 @@ pub table Unknown | reason: Str {
   not_running     | "there's no such process"
   denied          | "only its own user or root may look at it"
   replaced        | "another process has taken its number"
+  unidentified    | "the first look failed, so another process may have taken its number"
   restless        | "it kept opening and closing logs"
   unreadable      | "its descriptors couldn't be read"
 }
