@@ -19,18 +19,44 @@ pub data Findings {
 pub fn of(first: Look, second: Look, schedule: Schedule, now: Moment) -> Findings {
   require first.readers.size == second.readers.size
 
+  claim result.generations == second.history.generations
   claim result.readers.size == second.readers.size
+
+  // Each reader is reported just as the second look saw it, unless it may be another process.
+  claim every at, reader in second.readers {
+    shown = result.readers[at].reader
+    shown.pid == reader.pid
+      and (shown == reader
+        or (shown.position is :unknown(_) and not is_same_process(first.readers[at], reader)))
+  }
 
   // Every reader that was looked at has a say in what's passed.
   claim every at, is_passed in result.is_passed {
     if is_passed {
-      every reader in second.readers { reader.position is :known(place, _) and at < place.earlier }
+      every reader in second.readers { is_surely_beyond(reader, at) }
+    }
+  }
+
+  // The newest generation is never passed, and nor is one whose place is in doubt.
+  claim every at, is_passed in result.is_passed {
+    if is_passed {
+      at < result.generations.size - 1 and result.generations[at].doubt is none
+    }
+  }
+
+  // Any other is, once every reader that's reported is surely beyond it.
+  claim result.is_passed.size == result.generations.size
+  claim every at in 0..result.generations.size - 1 {
+    if result.generations[at].doubt is none
+        and not result.readers.is_empty()
+        and every each in result.readers { is_surely_beyond(each.reader, at) } {
+      result.is_passed[at]
     }
   }
 
   // Nothing is passed if a process that's there now isn't known to be the one that was there first.
   claim every at, reader in second.readers {
-    if reader.process is some(process) and first.readers[at].process?.started != process.started {
+    if reader.process is not none and not is_same_process(first.readers[at], reader) {
       result.readers[at].reader.position is :unknown(_) and not result.is_passed.has(true)
     }
   }
@@ -45,6 +71,14 @@ pub fn of(first: Look, second: Look, schedule: Schedule, now: Moment) -> Finding
 
   is_passed = passed.find(generations, readers.map(each => each.reader.position))
   Findings { generations, is_passed, readers, has_schedule: time_left is not none }
+}
+
+pub spec fn is_surely_beyond(reader: Reader, at: Int) -> Bool {
+  reader.position is :known(place, _) and place.is_sure and at < place.earlier
+}
+
+pub spec fn is_same_process(before: Reader, after: Reader) -> Bool {
+  before.process is some(was) and after.process is some(now) and was.started == now.started
 }
 
 fn forecast(

@@ -23,14 +23,27 @@ const max_tries = 20
 const pause = 25ms
 
 pub fn take_look(log_folder: Path, pattern: Str, trust: Trust?, pids: [Pid]) -> Look {
+  claim if succeeds { result.readers.map(each => each.pid) == pids }
+
+  // A reader's position comes from what was seen of the process with its number.
+  claim if succeeds {
+    last sight_each returned sightings and every at, each in result.readers {
+      sightings.get(at) is some(seen)
+        and seen.0 == each.pid
+        and each == reader(result.history, seen.0, seen.1, seen.2)
+    }
+  }
+
+  claim if succeeds {
+    every each in result.readers { each.position is :unknown(_) or each.process is not none }
+  }
+
   identity = folder.identify(log_folder)
   (logs, sightings) = between_equal_listings(
     () => folder.list(log_folder, pattern),
-    listed => {
-      wanted = Wanted(identity, pattern, listed)
-      pids.map(pid => (pid, sight(pid, wanted), Clock.monotonic()))
-    },
+    listed => sight_each(pids, Wanted(identity, pattern, listed)),
   )
+  prove last sight_each returned sightings
   if logs.is_empty() { fail Failure.no_logs }
 
   history = generations.order(logs, trust)
@@ -71,6 +84,16 @@ fn scan_until_steady<E>(scan: fn() -> List<OpenLog> fails E) -> List<OpenLog>? {
   none
 }
 
+fn sight_each(pids: [Pid], wanted: Wanted) -> List<(Pid, Sighting, MonotonicTime)> {
+  claim result.size == pids.size
+  claim every at, seen in result {
+    seen.0 == pids[at]
+      and any sight(pid, _) returned sighting { pid == seen.0 and sighting == seen.1 }
+  }
+
+  pids.map(pid => (pid, sight(pid, wanted), Clock.monotonic()))
+}
+
 fn sight(pid: Pid, wanted: Wanted) -> Sighting {
   claim before proc.identify(asked) { asked == pid }
   claim before proc.open_logs(asked, _) { asked == pid and proc.identify returned _ }
@@ -101,6 +124,13 @@ fn sight(pid: Pid, wanted: Wanted) -> Sighting {
 }
 
 fn reader(history: History, pid: Pid, sighting: Sighting, seen_at: MonotonicTime) -> Reader {
+  claim result.pid == pid and result.seen_at == seen_at
+  claim if sighting is :seen(process, open_logs) {
+    result.process == process and result.position == position.locate(history, open_logs)
+  } else {
+    result.position is :unknown(_)
+  }
+
   match sighting {
     :seen(process, open_logs) => {
       Reader { pid, process, position: position.locate(history, open_logs), seen_at }

@@ -47,6 +47,36 @@ const cannot_measure = 2
 const something_is_unknown = 3
 
 fn run(options: Options) -> u8 {
+  // The findings come from two looks, at the folder and the processes that were named.
+  claim before look.take_look(log_folder, pattern, trust, pids) {
+    log_folder == options.folder.path()
+      and pattern == options.pattern
+      and trust == options.trust
+      and (every pid in options.pids { pids.has(pid) })
+      and every pid in pids { options.pids.has(pid) }
+  }
+
+  claim before findings.of(first, second, _, _) {
+    look.take_look.calls.size == 2
+      and last look.take_look returned second
+      and every look.take_look(_, _, _, _) returned seen { seen == first or seen == second }
+  }
+
+  // Nothing is passed unless every process that was named kept its number from the first look to
+  // the second, and was then surely beyond it.
+  claim every findings.of(first, second, _, _) returned found {
+    every at, is_passed in found.is_passed {
+      every pid in options.pids {
+        not is_passed or any i, reader in second.readers {
+          reader.pid == pid
+            and first.readers[i].pid == pid
+            and findings.is_same_process(first.readers[i], reader)
+            and findings.is_surely_beyond(reader, at)
+        }
+      }
+    }
+  }
+
   log_folder = options.folder.path()
   pids = Set.of(options.pids).keys()
   first = look.take_look(log_folder, options.pattern, options.trust, pids)
@@ -61,6 +91,8 @@ fn run(options: Options) -> u8 {
 }
 
 fn main() -> u8 {
+  claim before run(options) { last cli.read<Options> returned options }
+
   options = cli.read<Options>("behind") catch e { return cli.report(e) }
   run(options) catch failure {
     match failure {
