@@ -15,6 +15,21 @@ pub data Schedule {
 // Returns how long each generation has left, or none if the schedule has no limit. One that's
 // overdue has 0s.
 pub fn Schedule.time_left(self, history: History, now: Moment) -> List<Duration>? {
+  claim (result is none) == (@keep is none and @max_age is none)
+  claim if result is some(times) { times.size == history.generations.size }
+
+  // No generation is forecast to last longer than the schedule lets it.
+  claim if result is some(times) {
+    every at, left in times { left.micros() <= micros_allowed(self, history, now, at) }
+  }
+
+  // Nor is one forecast to go sooner, unless that's over 30 years away, where times are clamped.
+  claim if result is some(times) and now < year_10000 {
+    every at, left in times {
+      left.micros() == micros_allowed(self, history, now, at) or left > thirty_years
+    }
+  }
+
   if @keep is none and @max_age is none { return none }
 
   next_rotation = @until_rotation(history.generations, now)
@@ -32,10 +47,48 @@ pub fn Schedule.time_left(self, history: History, now: Moment) -> List<Duration>
   })
 }
 
+const thirty_years = 24h * 365 * 30
+const year_10000 = Moment.from_seconds(253_402_300_800)
+
+// How long the schedule lets a generation stay. With `keep`, it goes at the first rotation that
+// makes it more than that many rotations old. That's counted from the files after it, or from the
+// number in its name.
+pub spec fn micros_allowed(schedule: Schedule, history: History, now: Moment, at: Int) -> Int {
+  generation = history.generations.get(at) else return 0
+  var allowed = Int.max_value()
+  if schedule.max_age is some(age) {
+    allowed = min(allowed, generation.file.modified.micros() + age.micros() - now.micros())
+  }
+
+  if schedule.keep is some(keep) {
+    period = schedule.period.micros()
+    next = micros_to_rotation(period, history.generations, now)
+    allowed = min(allowed, next + period * (keep - history.generations[at + 1..].size))
+    if history.series?.scheme == :numbered and generation.rank is some([rank]) {
+      allowed = min(allowed, next + period * (keep + rank))
+    }
+  }
+
+  max(allowed, 0)
+}
+
+// The next rotation is a period after the last write to the newest rotated log, or else is due now.
+spec fn micros_to_rotation(period: Int, generations: [Generation], now: Moment) -> Int {
+  series = generations.filter(each => each.doubt != :other_name)
+  if series.size < 2 { return 0 }
+  since = now.micros() - series[series.size - 2].file.modified.micros()
+  max(period - max(since, 0), 0)
+}
+
 // The last rotation is taken to be the last write to the newest rotated log. If that log went quiet
 // earlier, removals are forecast too soon, which is the safe side.
 fn Schedule.until_rotation(self, generations: [Generation], now: Moment) -> Duration {
   claim 0s <= result <= @period
+  claim result.micros() <= micros_to_rotation(@period.micros(), generations, now)
+  claim if now < year_10000 {
+    result.micros() == micros_to_rotation(@period.micros(), generations, now)
+      or result > thirty_years
+  }
 
   [.., rotated, _] = generations.filter(each => each.doubt != :other_name) else return 0s
   (rotated.file.modified + @period - now).clamp(0s, @period)
