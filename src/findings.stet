@@ -1,5 +1,5 @@
 // Draws the conclusions that the report prints, from two looks.
-import ./generations { Generation }
+import ./generations { Generation, History }
 import ./look { Look, Reader }
 import ./pace { Speed }
 import ./passed
@@ -61,6 +61,28 @@ pub fn of(first: Look, second: Look, schedule: Schedule, now: Moment) -> Finding
     }
   }
 
+  // With a schedule, every reader whose position and speed are known gets a forecast.
+  claim result.has_schedule == (schedule.keep is not none or schedule.max_age is not none)
+  claim every at, each in result.readers {
+    each.speed == pace.measure(first.history, first.readers[at], second.history, each.reader)
+  }
+
+  claim every each in result.readers {
+    (each.risks is not none)
+      == (result.has_schedule
+        and each.reader.position is :known(_, _)
+        and each.speed is :measured(_))
+  }
+
+  // It has every generation that the schedule removes before the reader gets there.
+  claim every each in result.readers {
+    every at in 0..result.generations.size {
+      if result.has_schedule and will_miss(each, at, second.history, schedule, now) {
+        each.risks is some(risks) and risks.any(risk => risk.at == at)
+      }
+    }
+  }
+
   generations = second.history.generations
   time_left = schedule.time_left(second.history, now)
   readers = List.filled_by(second.readers.size, at => {
@@ -79,6 +101,33 @@ pub spec fn is_surely_beyond(reader: Reader, at: Int) -> Bool {
 
 pub spec fn is_same_process(before: Reader, after: Reader) -> Bool {
   before.process is some(was) and after.process is some(now) and was.started == now.started
+}
+
+// The generation is ahead of the reader and isn't empty, and at the reader's speed it's gone first.
+pub spec fn will_miss(
+  progress: Progress,
+  at: Int,
+  history: History,
+  schedule: Schedule,
+  now: Moment,
+) -> Bool {
+  :known(place, backlog) = progress.reader.position else return false
+  :measured(pace) = progress.speed else return false
+  place.later_from <= at < history.generations.size
+    and history.generations[at].file.size > 0
+    and not retention.arrives_within(
+      pace,
+      backlog - retention.bytes_in(history.generations[at..]),
+      retention.micros_allowed(schedule, history, now, at),
+    )
+}
+
+pub spec fn is_warned(progress: Progress) -> Bool {
+  progress.risks is some(risks) and risks.size > 0
+}
+
+pub spec fn is_measured(progress: Progress) -> Bool {
+  progress.reader.position is :known(place, _) and place.is_sure and progress.speed is :measured(_)
 }
 
 fn forecast(
@@ -105,6 +154,8 @@ fn unless_replaced(before: Reader, after: Reader) -> Reader {
 }
 
 pub fn Findings.is_anything_unknown(self) -> Bool {
+  claim result == @readers.any(each => not is_measured(each))
+
   @readers.any(each => {
     :known(place, _) = each.reader.position else return true
     not place.is_sure or each.speed is :unmeasured(_)
@@ -112,5 +163,7 @@ pub fn Findings.is_anything_unknown(self) -> Bool {
 }
 
 pub fn Findings.has_warning(self) -> Bool {
+  claim result == @readers.any(each => is_warned(each))
+
   @readers.any(each => each.risks is some(risks) and not risks.is_empty())
 }

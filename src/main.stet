@@ -77,6 +77,40 @@ fn run(options: Options) -> u8 {
     }
   }
 
+  claim before findings.of(_, _, schedule, now) {
+    schedule.keep == options.keep
+      and schedule.max_age == options.max_age
+      and schedule.period == options.rotate_every
+      and last Clock.now returned now
+  }
+
+  // It prints the report of those findings, and exits with 1 for a warning, or else with 3 if a
+  // position or a speed is unknown or in doubt, or else with 0.
+  claim findings.of.calls.size <= 1
+  claim if succeeds {
+    last findings.of returned found
+      and io.printed() == report.text(found).bytes
+      and result
+        == if found.readers.any(each => findings.is_warned(each)) {
+          1
+        } else if found.readers.all(each => findings.is_measured(each)) {
+          0
+        } else {
+          3
+        }
+  }
+
+  // Given a schedule, it exits with 1 if any reader is set to miss a generation.
+  claim if succeeds and (options.keep is not none or options.max_age is not none) {
+    every findings.of(_, second, schedule, now) returned found {
+      every each in found.readers {
+        every at in 0..found.generations.size {
+          if findings.will_miss(each, at, second.history, schedule, now) { result == 1 }
+        }
+      }
+    }
+  }
+
   log_folder = options.folder.path()
   pids = Set.of(options.pids).keys()
   first = look.take_look(log_folder, options.pattern, options.trust, pids)
@@ -92,6 +126,8 @@ fn run(options: Options) -> u8 {
 
 fn main() -> u8 {
   claim before run(options) { last cli.read<Options> returned options }
+  claim every run(_) returned code { result == code }
+  claim if run failed _ { result == 2 }
 
   options = cli.read<Options>("behind") catch e { return cli.report(e) }
   run(options) catch failure {

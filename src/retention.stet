@@ -113,7 +113,7 @@ pub fn risks(
   claim every at in later_from..generations.size {
     result.any(risk => risk.at == at)
       == (generations[at].file.size > 0
-        and not arrives_within(pace, backlog - bytes_in(generations[at..]), time_left[at]))
+        and not arrives_within(pace, backlog - bytes_in(generations[at..]), time_left[at].micros()))
   }
 
   claim every risk in result { later_from <= risk.at < generations.size }
@@ -139,11 +139,11 @@ pub fn risks(
   found.reversed()
 }
 
-spec fn bytes_in(generations: [Generation]) -> Int { generations.sum(each => each.file.size) }
+pub spec fn bytes_in(generations: [Generation]) -> Int { generations.sum(each => each.file.size) }
 
-// At its speed, the reader gets through `bytes` in less than `time`.
-spec fn arrives_within(pace: Pace, bytes: Int, time: Duration) -> Bool {
-  pace.bytes_read > 0 and bytes * pace.elapsed.micros() < pace.bytes_read * time.micros()
+// At its speed, the reader gets through `bytes` in less than that many microseconds.
+pub spec fn arrives_within(pace: Pace, bytes: Int, micros: Int) -> Bool {
+  pace.bytes_read > 0 and bytes * pace.elapsed.micros() < pace.bytes_read * micros
 }
 
 fn is_too_slow(pace: Pace, bytes: Int, time: Duration) -> Bool {
