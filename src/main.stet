@@ -100,12 +100,16 @@ fn run(options: Options) -> u8 {
         }
   }
 
-  // Given a schedule, it exits with 1 if any reader is set to miss a generation.
+  // Given a schedule, it warns of each reader that's set to miss a generation, and exits with 1.
   claim if succeeds and (options.keep is not none or options.max_age is not none) {
     every findings.of(_, second, schedule, now) returned found {
       every each in found.readers {
         every at in 0..found.generations.size {
-          if findings.will_miss(each, at, second.history, schedule, now) { result == 1 }
+          if findings.will_miss(each, at, second.history, schedule, now) {
+            result == 1
+              and io.printed() is some(out)
+              and out.contains(report.warning_for(each.reader.pid))
+          }
         }
       }
     }

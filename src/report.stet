@@ -2,13 +2,62 @@
 import printf
 import time
 import unicode
-import ./findings { Findings, Progress }
+import ./findings { Findings, Progress, is_warned }
 import ./names
 import ./pace { Pace, Speed }
 import ./position { Place }
 
 pub fn text(findings: Findings) -> Text {
-  [generation_table(findings), reader_table(findings.readers), summary(findings)].join("\n")
+  // Each reader that has a generation at risk is named in a warning.
+  claim every each in findings.readers {
+    if needs_warning(findings, each) { result.contains(warning_for(each.reader.pid)) }
+  }
+
+  parts: List<Text> = [
+    generation_table(findings),
+    reader_table(findings.readers),
+    summary(findings),
+  ]
+  prove every each in findings.readers {
+    if needs_warning(findings, each) { parts.join("\n").contains(warning_for(each.reader.pid)) }
+  } by {
+    join_keeps(parts, "\n", warning_for(each.reader.pid))
+  }
+
+  parts.join("\n")
+}
+
+spec fn needs_warning(found: Findings, progress: Progress) -> Bool {
+  found.has_schedule and progress.speed is :measured(_) and is_warned(progress)
+}
+
+pub spec fn warning_for(pid: Int) -> [u8] { "WARNING: {pid} is set to miss ".bytes }
+
+// What's in one of the parts is in the whole.
+proof fn join_keeps(parts: [[u8]], separator: [u8], wanted: [u8]) {
+  require parts.any(each => each.contains(wanted))
+  claim parts.join(separator).contains(wanted)
+
+  spec (earlier, last) = (parts[..parts.size - 1], parts[parts.size - 1])
+  if last.contains(wanted) {
+    concat_keeps(earlier.join(separator) + separator, last, wanted)
+  } else {
+    join_keeps(earlier, separator, wanted)
+    concat_keeps(earlier.join(separator), separator, wanted)
+    concat_keeps(earlier.join(separator) + separator, last, wanted)
+  }
+}
+
+proof fn concat_keeps(a: [u8], b: [u8], wanted: [u8]) {
+  claim if a.contains(wanted) or b.contains(wanted) { (a + b).contains(wanted) }
+
+  prove every at in 0..=b.size {
+    if appears_at(b, wanted, at) { appears_at(a + b, wanted, a.size + at) }
+  }
+
+  prove every at in 0..=a.size {
+    if appears_at(a, wanted, at) { appears_at(a + b, wanted, at) }
+  }
 }
 
 fn generation_table(findings: Findings) -> Text {
@@ -76,6 +125,10 @@ fn file_name(place: Place) -> Text {
 }
 
 fn summary(findings: Findings) -> Text {
+  claim every each in findings.readers {
+    if needs_warning(findings, each) { result.contains(warning_for(each.reader.pid)) }
+  }
+
   var lines: List<Text> = [passed_line(findings)]
   if findings.generations.any(each => each.doubt is not none) {
     lines.push(
@@ -87,7 +140,17 @@ fn summary(findings: Findings) -> Text {
     lines.push("Compressed generations count at their compressed size.")
   }
 
-  (lines + retention_lines(findings)).join("\n") + "\n"
+  lines.append(retention_lines(findings))
+  prove every each in findings.readers {
+    if needs_warning(findings, each) {
+      (lines.join("\n") + "\n").contains(warning_for(each.reader.pid))
+    }
+  } by {
+    join_keeps(lines, "\n", warning_for(each.reader.pid))
+    concat_keeps(lines.join("\n"), "\n", warning_for(each.reader.pid))
+  }
+
+  lines.join("\n") + "\n"
 }
 
 fn passed_line(findings: Findings) -> Text {
@@ -110,6 +173,12 @@ fn passed_line(findings: Findings) -> Text {
 }
 
 fn retention_lines(findings: Findings) -> List<Text> {
+  claim every each in findings.readers {
+    if needs_warning(findings, each) {
+      result.any(line => line.contains(warning_for(each.reader.pid)))
+    }
+  }
+
   if not findings.has_schedule {
     return ["Retention wasn't checked. Give --keep or --max-age."]
   }
@@ -123,6 +192,10 @@ fn retention_lines(findings: Findings) -> List<Text> {
 }
 
 fn retention_line(findings: Findings, progress: Progress) -> Text? {
+  claim if needs_warning(findings, progress) {
+    result is some(line) and line.starts_with(warning_for(progress.reader.pid))
+  }
+
   pid = progress.reader.pid
   (some(risks), :measured(pace)) =
     (progress.risks, progress.speed) else return "Retention couldn't be checked for {pid}."
