@@ -19,6 +19,25 @@ pub type Speed = measured(Pace) | unmeasured(Unmeasured)
 pub type Trend = caught_up | stalled | gaining | level | losing
 
 pub fn measure(first: History, before: Reader, second: History, after: Reader) -> Speed {
+  claim if result is :measured(pace) {
+    before.position is :known(_, old_backlog)
+      and after.position is :known(_, backlog)
+      and pace.growth == backlog - old_backlog
+      and pace.elapsed == after.seen_at - before.seen_at
+  }
+
+  // If both logs are still in the folder, the reader has read the bytes between its two offsets.
+  claim if result is :measured(pace)
+      and before.position is :known(from, _)
+      and after.position is :known(to, _)
+      and not to.is_removed {
+    second.generations.find_where(each => each.file.id == from.file.id) is some(at)
+      and pace.bytes_read
+        == bytes_before(second.generations, to.later_from)
+          - (to.file.size - to.offset)
+          - (bytes_before(second.generations, at) + from.offset)
+  }
+
   :known(from, old_backlog) = before.position else return :unmeasured(:not_seen_twice)
   :known(to, backlog) = after.position else return :unmeasured(:not_seen_twice)
 
@@ -41,6 +60,10 @@ pub fn measure(first: History, before: Reader, second: History, after: Reader) -
   // The clock counts whole microseconds, and the looks are at least a millisecond apart.
   elapsed = Elapsed.of(after.seen_at - before.seen_at) else panic("time passes between looks")
   :measured(Pace { bytes_read, growth: backlog - old_backlog, elapsed })
+}
+
+spec fn bytes_before(generations: [Generation], end: Int) -> Int {
+  generations[..end.clamp(0, generations.size)].sum(each => each.file.size)
 }
 
 fn has_only_grown(was: [Generation], now: [Generation]) -> Bool {

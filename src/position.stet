@@ -266,6 +266,10 @@ fn position_among(generations: [Generation], places: [Place]) -> Position {
 }
 
 pub fn backlog_from(generations: [Generation], place: Place) -> Int {
+  claim place.later_from <= generations.size
+  claim result
+    == place.file.size - place.offset + generations[place.later_from..].sum(each => each.file.size)
+
   var backlog = place.file.size - place.offset
   for later in generations[place.later_from..] { backlog += later.file.size }
   backlog
