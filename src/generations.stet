@@ -30,6 +30,12 @@ pub fn order(logs: [LogFile], trust: Trust?) -> History {
 
   claim is_in_order(result.generations, trust)
 
+  // Where names give the order, a file that's named otherwise is in doubt. So are two with data
+  // whose names and times disagree, unless names are trusted.
+  claim if result.series is not none {
+    doubts_strays(result.generations) and (trust == :names or doubts_disputes(result.generations))
+  }
+
   series = main_series(logs)
   unordered = without_aliases(logs.map(log => classify(log, series)))
   if series is none or trust == :times {
@@ -53,6 +59,29 @@ pub spec fn is_in_order(generations: [Generation], trust: Trust?) -> Bool {
   every j in 0..generations.size {
     every i in 0..j { not precedes(generations[j], generations[i], trust) }
   }
+}
+
+spec fn doubts_strays(generations: [Generation]) -> Bool {
+  every each in generations {
+    each.rank is not none or each.is_live or each.doubt is not none
+  }
+}
+
+spec fn doubts_disputes(generations: [Generation]) -> Bool {
+  every a in generations {
+    every b in generations {
+      not is_dispute(a, b) or (a.doubt is not none and b.doubt is not none)
+    }
+  }
+}
+
+spec fn is_dispute(a: Generation, b: Generation) -> Bool {
+  a.rank is some(first)
+    and b.rank is some(second)
+    and first < second
+    and a.file.modified > b.file.modified
+    and a.file.size > 0
+    and b.file.size > 0
 }
 
 // The series that has the most files.
@@ -108,6 +137,7 @@ fn order_by_names(generations: [Generation], checks_times: Bool) -> List<Generat
   proved require every each in generations { each.rank is none or not each.is_live }
   claim is_permutation(undoubted(result), undoubted(generations))
   claim is_in_order(result, if checks_times { none } else { :names })
+  claim doubts_strays(result) and (not checks_times or doubts_disputes(result))
 
   var rotated = generations.filter(each => each.rank is not none)
   rotated.sort_by(each => copy each.rank else [])
@@ -117,10 +147,12 @@ fn order_by_names(generations: [Generation], checks_times: Bool) -> List<Generat
   prove is_in_order(rotated, :names)
   if checks_times {
     doubt_disputes(edit rotated)
+    prove doubts_disputes(rotated)
     prove is_in_order(rotated, :names)
     prove every each in rotated { each.rank is not none and not each.is_live }
     rotated.sort_by(each => each.file.modified)  // Times win, since renaming doesn't change them.
     prove is_in_order(rotated, none)
+    prove doubts_disputes(rotated)
   }
 
   var strays = generations.filter(each => each.rank is none and not each.is_live)
@@ -142,11 +174,16 @@ fn order_by_names(generations: [Generation], checks_times: Bool) -> List<Generat
   prove is_permutation(undoubted(merged), undoubted(named) + undoubted(others))
   prove undoubted(merged + live) == undoubted(merged) + undoubted(live)
   prove is_permutation(undoubted(merged + live), undoubted(named + others + live))
+  prove every each in strays { each.rank is none }
+  prove every each in live { each.rank is none }
+  prove every each in merged { each.rank is none or rotated.has(each) }
+  prove not checks_times or doubts_disputes(merged)
   merged + live
 }
 
 fn doubt_strays(edit strays: [Generation]) {
   claim undoubted(strays) == undoubted(old strays)
+  claim every each in strays { each.doubt is not none }
 
   for edit stray in strays { stray.doubt = :other_name }
 }
@@ -203,9 +240,31 @@ fn doubt_ties(edit ordered: [Generation], is_tie: fn(Generation, Generation) -> 
 // file casts no doubt on another, since the one before it may have been written after it was made.
 fn doubt_disputes(edit rotated: [Generation]) {
   claim undoubted(rotated) == undoubted(old rotated)
+  claim every j in 0..rotated.size {
+    every i in 0..j {
+      if rotated[i].file.modified > rotated[j].file.modified
+          and rotated[i].file.size > 0
+          and rotated[j].file.size > 0 {
+        rotated[i].doubt is not none and rotated[j].doubt is not none
+      }
+    }
+  }
 
   var latest: Moment? = none
-  for edit each in rotated {
+  for at, edit each in rotated {
+    invariant undoubted(rotated) == undoubted(old rotated)
+    invariant every i in 0..at {
+      rotated[i].file.size == 0 or (latest is some(time) and rotated[i].file.modified <= time)
+    }
+
+    invariant every j in 0..at {
+      every i in 0..j {
+        rotated[i].file.size == 0
+          or rotated[i].file.modified <= rotated[j].file.modified
+          or rotated[j].doubt is not none
+      }
+    }
+
     if latest is some(time) and each.file.modified < time {
       each.doubt = :disputed
     } else if each.file.size > 0 {
@@ -214,7 +273,28 @@ fn doubt_disputes(edit rotated: [Generation]) {
   }
 
   var earliest: Moment? = none
-  for edit each in reverse rotated {
+  for at, edit each in reverse rotated {
+    invariant undoubted(rotated) == undoubted(old rotated)
+    invariant every j in at..rotated.size {
+      rotated[j].file.size == 0 or (earliest is some(time) and rotated[j].file.modified >= time)
+    }
+
+    invariant every j in 0..rotated.size {
+      every i in 0..j {
+        rotated[i].file.size == 0
+          or rotated[i].file.modified <= rotated[j].file.modified
+          or rotated[j].doubt is not none
+      }
+    }
+
+    invariant every j in 0..rotated.size {
+      every i in at..j {
+        rotated[j].file.size == 0
+          or rotated[i].file.modified <= rotated[j].file.modified
+          or rotated[i].doubt is not none
+      }
+    }
+
     if earliest is some(time) and each.file.modified > time {
       each.doubt = :disputed
     } else if each.file.size > 0 {
