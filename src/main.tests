@@ -116,6 +116,88 @@ test "one reader that wasn't seen keeps every generation from being passed" with
   })
 }
 
+type Few = Int where 0 <= it <= 5
+type Sizes = List<Few> where 1 <= it.size <= 5
+
+// Each reader has chosen a generation and an offset, or has no log open.
+type Readers = List<(Few, Few)?> where 1 <= it.size <= 3
+
+fn name_after(rotations: Int) -> Text {
+  if rotations == 0 { "a" } else { "a.{rotations}" }
+}
+
+fn rotate(count: Int) {
+  main_host().edit_disk(disk => {
+    with Fs, Disk, FileInfo, FileControl = edit disk {
+      for number in reverse 0..count {
+        from: Path = "logs/{name_after(number)}"
+        to: Path = "logs/{name_after(number + 1)}"
+        if Fs.rename(:path(from), :path(to)) is not :done { panic("the log is there") }
+      }
+    }
+  })
+
+  write_log("a", 0, -1s)
+}
+
+test "the printed backlogs and passed logs match a plain model, across a rotation" (
+  sizes: Sizes,
+  readers: Readers,
+  rotates: Bool,
+) with scenarios {
+  scenarios.run(main, autostart: false, () => {
+    live = sizes.size - 1
+    for at, size in sizes { write_log(name_after(live - at), size, 1h * (live - at)) }
+
+    spots = readers.map(reader => {
+      reader.map(
+        ((chosen, offset)) => (chosen % sizes.size, min(offset, sizes[chosen % sizes.size]))
+      )
+    })
+
+    for pid, spot in spots {
+      if spot is some((at, offset)) {
+        start_reader(11 + pid, name_after(live - at), offset)
+      } else {
+        start_process(11 + pid)
+      }
+    }
+
+    pids = List.filled_by(spots.size, pid => "{11 + pid}").join(" ")
+    result = run_during("logs {pids}", () => if rotates { rotate(sizes.size) })
+
+    // With no rotated name there's no series, and then an empty file's place is in doubt.
+    is_doubted = sizes == [0] and not rotates
+    expect result.exit_code == if spots.has(none) or is_doubted { 3 } else { 0 }
+
+    newest = live + Int(rotates)
+    for pid, spot in spots {
+      cells = if spot is some((at, offset)) {
+        backlog = sizes[at..].sum(size => Int(size)) - offset
+        status = if backlog == 0 { "caught up" } else { "not gaining: it read nothing" }
+        "{name_after(newest - at)} {offset} {backlog} 0 {status}"
+      } else {
+        "? ? ? ? position unknown: it has no log open"
+      }
+
+      expect line_of(result, "{11 + pid}") == "{11 + pid} importer {cells}"
+    }
+
+    for at in 0..=newest {
+      is_passed = spots.all(spot => spot is some((current, _)) and at < current)
+      ending = if is_doubted {
+        "its time says little"
+      } else if is_passed {
+        "Z passed"
+      } else {
+        "Z"
+      }
+
+      expect line_of(result, name_after(newest - at)).ends_with(ending)
+    }
+  })
+}
+
 test "--trust settles an order that's in doubt" with scenarios {
   with_machine(() => {
     write_log("a.3", 1000, 1m)

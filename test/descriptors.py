@@ -107,6 +107,30 @@ def odd_names_are_safe_to_print(logs):
         assert "\x1b" not in report.text and "odd\n" not in report.text
 
 
+def measuring_touches_no_log_and_moves_no_reader(logs):
+    def times():
+        found = {name: os.stat(f"{logs}/{name}") for name in os.listdir(logs)}
+        return {name: (s.st_atime_ns, s.st_mtime_ns, s.st_ctime_ns) for name, s in found.items()}
+
+    with holding(at(f"{logs}/a.3", 900), at(f"{logs}/a.1", 10)) as reader:
+        os.remove(f"{logs}/a.3")
+        before = times()
+        Report(logs, [reader], "--keep", "3").expect(reader, "a.3 (removed) 900 334")
+        assert times() == before
+        assert [os.lseek(each, 0, os.SEEK_CUR) for each in reader.descriptors] == [900, 10]
+        assert reader.process.poll() is None
+
+
+def removed_logs_with_the_same_time_both_count(logs):
+    write_log(f"{logs}/a.4", 50_000, 0)
+    written = os.stat(f"{logs}/a.3").st_mtime_ns
+    os.utime(f"{logs}/a.4", ns=(written, written))
+    with holding(at(f"{logs}/a.3", 0), at(f"{logs}/a.4", 1)) as reader:
+        os.remove(f"{logs}/a.3")
+        os.remove(f"{logs}/a.4")
+        Report(logs, [reader]).expect(reader, "a.3 (removed) 0 51234")
+
+
 for check in [
     renaming_changes_no_backlog,
     only_reading_a_log_counts,
@@ -118,6 +142,8 @@ for check in [
     a_log_that_moved_away_hides_the_position,
     a_removed_log_may_have_a_backup_link,
     odd_names_are_safe_to_print,
+    measuring_touches_no_log_and_moves_no_reader,
+    removed_logs_with_the_same_time_both_count,
 ]:
     four_logs(check.__name__)
     check(check.__name__)
