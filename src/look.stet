@@ -25,6 +25,11 @@ const pause = 25ms
 pub fn take_look(log_folder: Path, pattern: Str, trust: Trust?, pids: [Pid]) -> Look {
   claim if succeeds { result.readers.map(each => each.pid) == pids }
 
+  // The generations are those of the last listing.
+  claim if succeeds {
+    last folder.list returned some(logs) and result.history == generations.order(logs, trust)
+  }
+
   // A reader's position comes from what was seen of the process with its number.
   claim if succeeds {
     last sight_each returned sightings and every at, each in result.readers {
