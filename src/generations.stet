@@ -206,7 +206,6 @@ fn merge_by_time(rotated: [Generation], strays: [Generation]) -> List<Generation
     }
 
     while placed < strays.size and strays[placed].file.modified < each.file.modified {
-      invariant is_permutation(ordered, rotated[..at] + strays[..placed])
       invariant if is_in_order(rotated, none) and is_in_order(strays, none) {
         is_in_order(ordered, none) and every done in ordered {
           (every next in rotated[at..] { not precedes(next, done, none) })
@@ -252,7 +251,6 @@ fn doubt_disputes(edit rotated: [Generation]) {
 
   var latest: Moment? = none
   for at, edit each in rotated {
-    invariant undoubted(rotated) == undoubted(old rotated)
     invariant every i in 0..at {
       rotated[i].file.size == 0 or (latest is some(time) and rotated[i].file.modified <= time)
     }
@@ -274,7 +272,6 @@ fn doubt_disputes(edit rotated: [Generation]) {
 
   var earliest: Moment? = none
   for at, edit each in reverse rotated {
-    invariant undoubted(rotated) == undoubted(old rotated)
     invariant every j in at..rotated.size {
       rotated[j].file.size == 0 or (earliest is some(time) and rotated[j].file.modified >= time)
     }

@@ -48,7 +48,6 @@ pub fn take_look(log_folder: Path, pattern: Str, trust: Trust?, pids: [Pid]) -> 
     () => folder.list(log_folder, pattern),
     listed => sight_each(pids, Wanted(identity, pattern, listed)),
   )
-  prove last sight_each returned sightings
   if logs.is_empty() { fail Failure.no_logs }
 
   history = generations.order(logs, trust)

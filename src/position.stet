@@ -284,7 +284,6 @@ fn removed_bytes_after(place: Place, places: [Place]) -> Int {
 
   var counted = Set<FileId>(), bytes = 0
   for at, other in places {
-    invariant bytes == later_removed_bytes(place, places[..at])
     invariant every id: FileId {
       counted.has(id)
         == places[..at].any(done => done.file.id == id and is_later_removed(done, place))

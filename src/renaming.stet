@@ -23,6 +23,7 @@ pub proof fn renumbering_changes_no_backlog(
     backlog == old_backlog
   }
 
+  // That no two logs change places is all that the rest of the proof needs.
   prove keeps_order(was.generations, now.generations)
   same_order_same_backlog(was, now, open_logs)
 }
@@ -47,6 +48,7 @@ pub proof fn renaming_changes_no_backlog(
     backlog == old_backlog
   }
 
+  // That no two logs change places is all that the rest of the proof needs.
   prove keeps_order(was.generations, now.generations)
   same_order_same_backlog(was, now, open_logs)
 }
@@ -129,11 +131,10 @@ proof fn same_order_same_backlog(was: History, now: History, open_logs: [OpenLog
   }
 
   same_places(a, b, a.size)
-  prove every at in 0..a.size { a[at].file.size == b[at].file.size }
-  prove every at in a.size..b.size { b[at].file.size == 0 }
   same_backlog(was, now, open_logs)
 }
 
+// If no two logs change places, each has the index that it had.
 proof fn same_places(was: [Generation], now: [Generation], count: Int) {
   require 0 <= count <= was.size
   require was.all_distinct(each => each.file.id) and now.all_distinct(each => each.file.id)
@@ -144,16 +145,10 @@ proof fn same_places(was: [Generation], now: [Generation], count: Int) {
 
   claim count <= now.size and every at in 0..count { was[at].file.id == now[at].file.id }
 
-  if count > 0 {
-    same_places(was, now, count - 1)
-    if now.find_where(each => each.file.id == was[count - 1].file.id) is some(at) {
-      prove at >= count - 1
-      prove has_file(was, now[count - 1])
-      prove at == count - 1
-    }
-  }
+  if count > 0 { same_places(was, now, count - 1) }
 }
 
+// Then the reader is at the same index and offset, with the same sizes ahead of it.
 proof fn same_backlog(was: History, now: History, open_logs: [OpenLog]) {
   spec a = was.generations
   spec b = now.generations

@@ -13,18 +13,7 @@ pub fn text(findings: Findings) -> Text {
     if needs_warning(findings, each) { result.contains(warning_for(each.reader.pid)) }
   }
 
-  parts: List<Text> = [
-    generation_table(findings),
-    reader_table(findings.readers),
-    summary(findings),
-  ]
-  prove every each in findings.readers {
-    if needs_warning(findings, each) { parts.join("\n").contains(warning_for(each.reader.pid)) }
-  } by {
-    join_keeps(parts, "\n", warning_for(each.reader.pid))
-  }
-
-  parts.join("\n")
+  [generation_table(findings), reader_table(findings.readers), summary(findings)].join("\n")
 }
 
 spec fn needs_warning(found: Findings, progress: Progress) -> Bool {
@@ -32,33 +21,6 @@ spec fn needs_warning(found: Findings, progress: Progress) -> Bool {
 }
 
 pub spec fn warning_for(pid: Int) -> [u8] { "WARNING: {pid} is set to miss ".bytes }
-
-// What's in one of the parts is in the whole.
-proof fn join_keeps(parts: [[u8]], separator: [u8], wanted: [u8]) {
-  require parts.any(each => each.contains(wanted))
-  claim parts.join(separator).contains(wanted)
-
-  spec (earlier, last) = (parts[..parts.size - 1], parts[parts.size - 1])
-  if last.contains(wanted) {
-    concat_keeps(earlier.join(separator) + separator, last, wanted)
-  } else {
-    join_keeps(earlier, separator, wanted)
-    concat_keeps(earlier.join(separator), separator, wanted)
-    concat_keeps(earlier.join(separator) + separator, last, wanted)
-  }
-}
-
-proof fn concat_keeps(a: [u8], b: [u8], wanted: [u8]) {
-  claim if a.contains(wanted) or b.contains(wanted) { (a + b).contains(wanted) }
-
-  prove every at in 0..=b.size {
-    if appears_at(b, wanted, at) { appears_at(a + b, wanted, a.size + at) }
-  }
-
-  prove every at in 0..=a.size {
-    if appears_at(a, wanted, at) { appears_at(a + b, wanted, at) }
-  }
-}
 
 fn generation_table(findings: Findings) -> Text {
   var at_risk = List.filled(findings.generations.size, List<Text>())
@@ -140,17 +102,7 @@ fn summary(findings: Findings) -> Text {
     lines.push("Compressed generations count at their compressed size.")
   }
 
-  lines.append(retention_lines(findings))
-  prove every each in findings.readers {
-    if needs_warning(findings, each) {
-      (lines.join("\n") + "\n").contains(warning_for(each.reader.pid))
-    }
-  } by {
-    join_keeps(lines, "\n", warning_for(each.reader.pid))
-    concat_keeps(lines.join("\n"), "\n", warning_for(each.reader.pid))
-  }
-
-  lines.join("\n") + "\n"
+  (lines + retention_lines(findings)).join("\n") + "\n"
 }
 
 fn passed_line(findings: Findings) -> Text {
