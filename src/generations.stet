@@ -161,24 +161,40 @@ fn order_by_names(generations: [Generation], checks_times: Bool) -> List<Generat
   prove is_in_order(strays, none)
 
   live = generations.filter(each => each.is_live)
-  spec named = generations.filter(each => each.rank is not none)
-  spec others = generations.filter(each => each.rank is none and not each.is_live)
-  prove is_permutation(named + others + live, generations)
-  prove is_permutation(undoubted(rotated), undoubted(named))
-  prove is_permutation(undoubted(strays), undoubted(others))
-  prove is_permutation(undoubted(named + others + live), undoubted(generations))
-  prove undoubted(named + others + live) == undoubted(named) + undoubted(others) + undoubted(live)
-  prove undoubted(rotated + strays) == undoubted(rotated) + undoubted(strays)
   merged = merge_by_time(rotated, strays)
-  prove is_permutation(undoubted(merged), undoubted(rotated + strays))
-  prove is_permutation(undoubted(merged), undoubted(named) + undoubted(others))
-  prove undoubted(merged + live) == undoubted(merged) + undoubted(live)
-  prove is_permutation(undoubted(merged + live), undoubted(named + others + live))
-  prove every each in strays { each.rank is none }
+  proof parts_lose_nothing(generations, rotated, strays, merged)
   prove every each in live { each.rank is none }
   prove every each in merged { each.rank is none or rotated.has(each) }
   prove not checks_times or doubts_disputes(merged)
   merged + live
+}
+
+// Every generation is in one of three parts: the series, the strays or the live log.
+proof fn parts_lose_nothing(
+  whole: [Generation],
+  rotated: [Generation],
+  strays: [Generation],
+  merged: [Generation],
+) {
+  spec named = whole.filter(each => each.rank is not none)
+  spec others = whole.filter(each => each.rank is none and not each.is_live)
+  spec live = whole.filter(each => each.is_live)
+
+  require every each in whole { each.rank is none or not each.is_live }
+  require is_permutation(undoubted(rotated), undoubted(named))
+  require is_permutation(undoubted(strays), undoubted(others))
+  require is_permutation(merged, rotated + strays)
+
+  claim is_permutation(undoubted(merged + live), undoubted(whole))
+
+  prove is_permutation(named + others + live, whole)
+  prove is_permutation(undoubted(named + others + live), undoubted(whole))
+  prove undoubted(named + others + live) == undoubted(named) + undoubted(others) + undoubted(live)
+  prove undoubted(rotated + strays) == undoubted(rotated) + undoubted(strays)
+  prove is_permutation(undoubted(merged), undoubted(rotated + strays))
+  prove is_permutation(undoubted(merged), undoubted(named) + undoubted(others))
+  prove undoubted(merged + live) == undoubted(merged) + undoubted(live)
+  prove is_permutation(undoubted(merged + live), undoubted(named + others + live))
 }
 
 fn doubt_strays(edit strays: [Generation]) {
