@@ -51,24 +51,61 @@ program runs `readlink`.
 
 ## What's proved
 
-Given the order of the generations, and the files and offsets that were found:
+The proofs start from the files, descriptors and start times that were found, and from the numbers
+and dates that were read from the names. They cover the runs that get as far as a report.
 
+**Order**
+- Every listed file is a generation exactly once, however many names it has.
+- The live log comes last. The others are in order of time, with ties settled by number or date,
+  unless `--trust` picks one of the two.
+- Where names give the order, a file that's named otherwise is in doubt. So are two that aren't empty
+  and whose names and times disagree, unless names are trusted.
+
+**Backlogs**
 - A reader's backlog is the rest of its current file plus every later generation. A file in the
-  folder is recognized by its device and inode, and not by its name.
+  folder is recognized by its device and inode, and not by its name. A later log that has been removed
+  with no compressed copy counts once, if the reader has it open.
 - A reader is never put beyond a generation that it has open and hasn't finished.
 - A reader with no log open has an unknown position.
-- A generation is passed only if every reader's position is known and beyond it. The newest never
-  is, and nor is one whose place is in doubt. Any other is, once every reader is surely beyond it.
-- Given a reader's speed and the time that each generation has left, the generations at risk are
-  exactly the later ones that aren't empty and that it won't reach in that time.
+- Adding one to every log's number and starting an empty live log changes no backlog. That's for a
+  folder with only those logs, and without `--trust times`. The live log has to have been written
+  last, unless names are trusted.
+- Nor does any other renaming, if the logs' times all differ, the live name stays on the newest, and
+  names aren't trusted. Both of these are about readers whose logs are all still in the folder.
+  NOTES.md has the case in which a rotation can change a backlog.
+
+**Passed logs**
+- A generation is passed only if every process on the command line was seen beyond it, and was the
+  same process at both looks.
+- Nothing is passed while a reader is at a file whose place is in doubt, or has yet to finish one.
+- The newest generation is never passed, and nor is one whose place is in doubt. Any other is, once
+  every reader is surely beyond it.
+
+**Retention**
+- If a speed is measured and the reader's log is in the folder, it's the bytes between the two offsets
+  over the time between the looks.
+- No generation is forecast to last longer than `--keep` or `--max-age` lets it, taking the next
+  rotation to be one period after the last write to the newest rotated log.
+- If a reader's position and speed are known, and it won't reach a later generation that isn't empty
+  in that time, the report has a warning that names the reader, and the exit code is 1.
+- The exit code is 0 only if there's no warning, and every position and speed is known and not in
+  doubt.
 
 The compiler checks that the program changes no file, and it may start no program but `readlink`.
 
 ## What's only tested
 
-Ordering the generations, reading /proc and the folder, looking again during a rotation, placing and
-counting removed logs, measuring speeds, forecasting when each log is removed, passing those on to
-the warnings, and printing the report. The tests in src/ use a simulated machine, and compare
-backlogs and warnings with plain models. The scripts in test/ use real processes, with logs that are
-renamed while they're measured, and a year of hourly logs. A reader in a container hasn't been
-tested.
+- Reading /proc and the folder, telling which descriptors are logs, and looking again during a
+  rotation.
+- Reading numbers and dates from names, choosing the series and its live log, and doubting ties and
+  empty files.
+- Rotations of dated or zero-based names, and ones that also remove the oldest log.
+- Recognizing a removed log's compressed copy, and checking a removed log's name against its time.
+- Deciding when a speed can be measured, and the speed of a reader in a removed log.
+- The report's tables, and the rest of its wording. That includes printing "passed" beside the right
+  logs, and never showing an unknown position as caught up.
+
+The tests in src/ use a simulated machine, and compare backlogs, passed logs and warnings with plain
+models. The scripts in test/ use real processes, with logs that are renamed while they're measured,
+and a year of hourly logs. They also check that measuring moves no reader and touches no log. A
+reader in a container hasn't been tested.
