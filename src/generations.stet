@@ -190,8 +190,6 @@ proof fn parts_lose_nothing(
   prove is_permutation(named + others + live, whole)
   prove is_permutation(undoubted(named + others + live), undoubted(whole))
   prove undoubted(named + others + live) == undoubted(named) + undoubted(others) + undoubted(live)
-  prove undoubted(rotated + strays) == undoubted(rotated) + undoubted(strays)
-  prove is_permutation(undoubted(merged), undoubted(rotated + strays))
   prove is_permutation(undoubted(merged), undoubted(named) + undoubted(others))
   prove undoubted(merged + live) == undoubted(merged) + undoubted(live)
   prove is_permutation(undoubted(merged + live), undoubted(named + others + live))
@@ -214,6 +212,8 @@ fn merge_by_time(rotated: [Generation], strays: [Generation]) -> List<Generation
   var ordered = List<Generation>(), placed = 0
   for at, each in rotated {
     invariant is_permutation(ordered, rotated[..at] + strays[..placed])
+
+    // What's been placed is in order, and nothing that's left belongs before any of it.
     invariant if is_in_order(rotated, none) and is_in_order(strays, none) {
       is_in_order(ordered, none) and every done in ordered {
         (every next in rotated[at..] { not precedes(next, done, none) })
@@ -300,6 +300,7 @@ fn doubt_disputes(edit rotated: [Generation]) {
       }
     }
 
+    // The first pass doubted the second file of each pair, and this one doubts the first.
     invariant every j in 0..rotated.size {
       every i in at..j {
         rotated[j].file.size == 0
