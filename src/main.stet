@@ -129,6 +129,7 @@ fn run(options: Options) -> u8 {
 }
 
 fn main() -> u8 {
+  claim after cli.read<Options>(_, _, _, _, _) returned _ { run called }
   claim before run(options) { last cli.read<Options> returned options }
   claim every run(_) returned code { result == code }
   claim if run failed _ { result == 2 }
