@@ -211,6 +211,36 @@ test "--trust settles an order that's in doubt" with scenarios {
   })
 }
 
+test "a reader with only its lock file open hasn't passed a log that has no series" with scenarios {
+  scenarios.run(main, autostart: false, () => {
+    write_log(each("a.log", "a-1803884400.log"), 1000, 10m)
+    write_log("importer.lock", 5, 0s)
+    start_reader(11, "importer.lock", 5)
+    result = run_command("logs 11")
+    expect result.stdout.count("  passed\n") == 0 and result.exit_code == 3
+  })
+}
+
+test "a late write to a.1.log doesn't make a.log passed" with scenarios {
+  scenarios.run(main, autostart: false, () => {
+    write_log("a.log", 30, 1m)
+    write_log("a.1.log", 200, 0s)
+    start_reader(11, "a.1.log", 200)
+    result = run_command("logs 11")
+    expect result.stdout.count("  passed\n") == 0 and result.exit_code == 3
+  })
+}
+
+test "--trust names doesn't go by times when the names give no order" with scenarios {
+  scenarios.run(main, autostart: false, () => {
+    write_log("a.001", 1000, 0s)
+    write_log("a.002", 200, 1h)
+    start_reader(11, "a.001", 0)
+    result = run_command("logs 11 --trust names")
+    expect result.stdout.count("  passed\n") == 0 and result.exit_code == 3
+  })
+}
+
 test "a reader gains if it reads faster than the log grows" with scenarios {
   sim.set_max_delay(0ms)  // The speeds depend on exact times.
   with_machine(() => {
