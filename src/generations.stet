@@ -36,6 +36,20 @@ pub fn order(logs: [LogFile], trust: Trust?) -> History {
     doubts_strays(result.generations) and (trust == :names or doubts_disputes(result.generations))
   }
 
+  // Where they give none, a file is only surely before another if times are trusted, or if nothing
+  // is and the two look like generations of one log. Otherwise one may not be a log at all.
+  claim if result.series is none and trust != :times {
+    every j, later in result.generations {
+      every earlier in result.generations[..j] {
+        if is_sure_with_data(earlier) and is_sure_with_data(later) {
+          trust is none
+            and names.stem(earlier.file.name) == names.stem(later.file.name)
+            and names.has_number(earlier.file.name)
+        }
+      }
+    }
+  }
+
   series = main_series(logs)
   unordered = without_aliases(logs.map(log => classify(log, series)))
   if series is none or trust == :times {
@@ -59,6 +73,10 @@ pub spec fn is_in_order(generations: [Generation], trust: Trust?) -> Bool {
   every j in 0..generations.size {
     every i in 0..j { not precedes(generations[j], generations[i], trust) }
   }
+}
+
+spec fn is_sure_with_data(generation: Generation) -> Bool {
+  generation.doubt is none and generation.file.size > 0
 }
 
 spec fn doubts_strays(generations: [Generation]) -> Bool {

@@ -22,9 +22,21 @@ pub fn is_compressed(name: Str) -> Bool {
 // Understands a date, as in a.log-2027010708 or a-2027-01-07T08.log, and a count of rotations, as
 // in a.log.3. Either may be followed by a compressor's suffix.
 pub fn parse(name: Str) -> RotatedName? {
-  plain = if is_compressed(name) { name.cut_last('.').0 } else { name }
+  plain = uncompressed(name)
   parse_dated(plain) else parse_numbered(plain)
 }
+
+fn uncompressed(name: Str) -> Str {
+  if is_compressed(name) { name.cut_last('.').0 } else { name }
+}
+
+// What a log's names have in common, even in a scheme that `parse` doesn't know, such as a.1.log.
+pub fn stem(name: Str) -> List<u8> {
+  uncompressed(name).bytes.filter(byte => not digits.has(byte) and not separators.has(byte))
+}
+
+// In any scheme, only the live log can do without one.
+pub fn has_number(name: Str) -> Bool { uncompressed(name).find_in(digits) is not none }
 
 // A long number or a padded one usually counts upward, so it isn't taken for a count of rotations.
 fn parse_numbered(name: Str) -> RotatedName? {

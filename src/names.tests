@@ -29,6 +29,22 @@ test parse {
   ""                       => none
 }
 
+fn have_same_stem(first: Str, second: Str) -> Bool { stem(first) == stem(second) }
+
+test have_same_stem {
+  "a.log", "a.1.log"                  => true
+  "a.log", "a.log.001.bz2"            => true
+  "a-1799308800.log", "a-9.log.gz"    => true
+  "a.log", "a.lock"                   => false
+  "a-1799308800.log", "importer1.log" => false
+}
+
+test has_number {
+  "a.1.log"   => true
+  "a.log"     => false
+  "a.log.bz2" => false
+}
+
 type Hours = Int where 0 <= it < 100_000
 
 fn hourly_name(hours: Hours) -> Text {

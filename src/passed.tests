@@ -1,5 +1,5 @@
 import ./files { LogFile }
-import ./samples { four_logs, log, open_log }
+import ./samples { four_logs, log, open_log, removed_log }
 
 // Each reader is at the start of the file with its inode.
 fn passed_names(inodes: [Int], logs: [LogFile] = four_logs()) -> Text {
@@ -48,4 +48,53 @@ test "a reader that hasn't finished a file in doubt passes nothing, whatever els
   (offset, count) = each((8, 0), (9, 2))
   reader = position.locate(history, [open_log(3, 0), open_log(5, offset)])
   expect find(history.generations, [reader]).count(is_passed => is_passed) == count
+}
+
+// A rotated log is named by its age in hours, or by the hour in which it was written.
+table Naming | of: fn(Int) -> Text {
+  numbered   | numbered_name
+  dated      | dated_name
+  infix      | infix_name
+  padded     | padded_name
+  epoch      | epoch_name
+}
+
+fn numbered_name(age: Int) -> Text { "a.log.{age}" }
+fn dated_name(age: Int) -> Text { "a-2027-01-01-{23 - age}.log" }
+fn infix_name(age: Int) -> Text { "a.{age}.log.gz" }
+fn padded_name(age: Int) -> Text { "a.log.{age.zero_pad(3)}" }
+fn epoch_name(age: Int) -> Text { "a-{1_803_891_600 - 3600 * age}.log" }
+
+type Few = Int where 0 <= it <= 4
+
+// The oldest is first, and each one's inode is its age.
+fn hourly_logs(naming: Naming, rotated: Few) -> List<LogFile> {
+  name_of = naming.of
+  List.filled_by(rotated + 1, at => {
+    age = rotated - at
+    log(if age == 0 { "a.log" } else { name_of(age) }, age, 100, 1h * age)
+  })
+}
+
+test "a reader in the live log has passed the others, however they're numbered" (
+  naming: Naming,
+  rotated: Few,
+) {
+  logs = hourly_logs(naming, rotated)
+  expect passed_names([0], logs) == logs[..rotated].map(file => file.name).join(" ")
+}
+
+test "a file that isn't a log takes its reader beyond nothing, however the logs are numbered" (
+  naming: Naming,
+  rotated: Few,
+  size: Few,
+  age: Few,
+  is_removed: Bool,
+  trusts_names: Bool,
+) {
+  other = log(each("importer.lock", "a.pos", "#4711"), 99, size, 1h * age - 30m)
+  logs = hourly_logs(naming, rotated) + if is_removed { [] } else { [other] }
+  history = generations.order(logs, if trusts_names { :names } else { none })
+  opened = if is_removed { removed_log(other, size) } else { open_log(99, size) }
+  expect not find(history.generations, [position.locate(history, [opened])]).has(true)
 }
