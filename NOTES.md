@@ -32,6 +32,9 @@
 - Where names and times of last write disagree, times win, and those files' places are in doubt.
 - A file that's named otherwise is placed by its time, and its place is in doubt.
 - With no such series, or with `--trust times`, times give the order. Ties and empty files are in doubt.
+- With no such series and no `--trust times`, every file is in doubt unless those with data look like
+  one log's: their names differ only in numbers, and only the newest may have none. `--trust names`
+  can't order them, so it leaves them in doubt too.
 - A file in doubt counts in backlogs, but is never passed. While a reader is in one, or has one open
   that it hasn't finished, nothing is passed.
 

@@ -7,6 +7,7 @@ pub type Trust = names | times
 
 pub table Doubt | reason: Str {
   other_name    | "not named like the others"
+  no_order      | "the names give no order"
   disputed      | "names and times disagree"
   tie           | "tied with its neighbor"
   empty         | "empty, so its time says little"
@@ -20,7 +21,7 @@ pub data Generation {
 }
 
 // The generations are oldest first, and no file is there twice.
-pub data History { generations: List<Generation>, series: Series? }
+pub data History { generations: List<Generation>, series: Series?, trust: Trust? }
 
 pub fn order(logs: [LogFile], trust: Trust?) -> History {
   // Every file is there exactly once, just as it was listed under one of its names.
@@ -38,25 +39,15 @@ pub fn order(logs: [LogFile], trust: Trust?) -> History {
 
   // Where they give none, a file is only surely before another if times are trusted, or if nothing
   // is and the two look like generations of one log. Otherwise one may not be a log at all.
-  claim if result.series is none and trust != :times {
-    every j, later in result.generations {
-      every earlier in result.generations[..j] {
-        if is_sure_with_data(earlier) and is_sure_with_data(later) {
-          trust is none
-            and names.stem(earlier.file.name) == names.stem(later.file.name)
-            and names.has_number(earlier.file.name)
-        }
-      }
-    }
-  }
+  claim if result.series is none and trust != :times { doubts_unrelated(result.generations, trust) }
 
   series = main_series(logs)
-  unordered = without_aliases(logs.map(log => classify(log, series)))
+  unordered = without_aliases(classify_all(logs, series))
   if series is none or trust == :times {
-    return History { generations: order_by_times(unordered), series: none }
+    return History { generations: order_by_times(unordered, trust), series: none, trust }
   }
 
-  History { generations: order_by_names(unordered, checks_times: trust is none), series }
+  History { generations: order_by_names(unordered, checks_times: trust is none), series, trust }
 }
 
 // The live log comes last. Times order the others, unless names are trusted or have to break a tie.
@@ -72,6 +63,18 @@ pub spec fn precedes(a: Generation, b: Generation, trust: Trust?) -> Bool {
 pub spec fn is_in_order(generations: [Generation], trust: Trust?) -> Bool {
   every j in 0..generations.size {
     every i in 0..j { not precedes(generations[j], generations[i], trust) }
+  }
+}
+
+spec fn doubts_unrelated(generations: [Generation], trust: Trust?) -> Bool {
+  every j, later in generations {
+    every earlier in generations[..j] {
+      if is_sure_with_data(earlier) and is_sure_with_data(later) {
+        trust is none
+          and names.stem(earlier.file.name) == names.stem(later.file.name)
+          and names.has_number(earlier.file.name)
+      }
+    }
   }
 }
 
@@ -112,6 +115,14 @@ fn main_series(logs: [LogFile]) -> Series? {
   counts.entry_list().min_by(entry => (-entry.value, entry.key.live_name[..]))?.key
 }
 
+fn classify_all(logs: [LogFile], series: Series?) -> List<Generation> {
+  claim result.map(each => each.file) == logs
+  claim every each in result { each.rank is none or not each.is_live }
+  claim series is not none or every each in result { each.rank is none and not each.is_live }
+
+  logs.map(log => classify(log, series))
+}
+
 fn classify(file: LogFile, series: Series?) -> Generation {
   if names.parse(file.name) is some(parsed) and parsed.series == series {
     return Generation { file, rank: parsed.rank }
@@ -136,9 +147,10 @@ fn without_aliases(generations: [Generation]) -> List<Generation> {
 
 // The live file always comes last, since a writer may go on writing to the one before it until it's
 // told to reopen. For the same reason, an empty file's time only says when it was made.
-fn order_by_times(generations: [Generation]) -> List<Generation> {
+fn order_by_times(generations: [Generation], trust: Trust?) -> List<Generation> {
   claim is_permutation(undoubted(result), undoubted(generations))
   claim is_in_order(result, :times)
+  claim trust == :times or doubts_unrelated(result, trust)
 
   var ordered =
     generations.sorted_by(each => (each.is_live, each.file.modified, each.file.name[..]))
@@ -147,7 +159,23 @@ fn order_by_times(generations: [Generation]) -> List<Generation> {
   }
 
   doubt_ties(edit ordered, (a, b) => not b.is_live and a.file.modified == b.file.modified)
+  if ordered.find_last_where(each => each.file.size > 0) is some(newest)
+      and not times_can_place(ordered[newest].file, ordered[..newest], trust) {
+    doubt_all(edit ordered, :no_order)
+  }
+
   ordered
+}
+
+// Whether its time is enough to put a file after these. One whose name isn't like theirs may be a
+// lock file, and an earlier one with no number may be the live log.
+fn times_can_place(file: LogFile, earlier: [Generation], trust: Trust?) -> Bool {
+  trust == :times or earlier.all(each => {
+    each.file.size == 0
+      or (trust is none
+        and names.stem(each.file.name) == names.stem(file.name)
+        and names.has_number(each.file.name))
+  })
 }
 
 // A file outside the series may be a generation that someone renamed, so it's placed by its time.
@@ -175,7 +203,7 @@ fn order_by_names(generations: [Generation], checks_times: Bool) -> List<Generat
 
   var strays = generations.filter(each => each.rank is none and not each.is_live)
   strays.sort_by(each => each.file.modified)
-  doubt_strays(edit strays)
+  doubt_all(edit strays, :other_name)
   prove is_in_order(strays, none)
 
   live = generations.filter(each => each.is_live)
@@ -213,11 +241,11 @@ proof fn parts_lose_nothing(
   prove is_permutation(undoubted(merged + live), undoubted(named + others + live))
 }
 
-fn doubt_strays(edit strays: [Generation]) {
-  claim undoubted(strays) == undoubted(old strays)
-  claim every each in strays { each.doubt is not none }
+fn doubt_all(edit generations: [Generation], doubt: Doubt) {
+  claim undoubted(generations) == undoubted(old generations)
+  claim every each in generations { each.doubt is not none }
 
-  for edit stray in strays { stray.doubt = :other_name }
+  for edit each in generations { each.doubt = doubt }
 }
 
 fn merge_by_time(rotated: [Generation], strays: [Generation]) -> List<Generation> {
@@ -405,6 +433,9 @@ fn is_compressed_copy(file: LogFile, original: LogFile) -> Bool {
 fn History.surely_follows(self, removed: LogFile, count: Size) -> Bool {
   named = classify(removed, @series)
   if @series is not none and named.rank is none and not named.is_live { return false }
+  if @series is none and not times_can_place(removed, @generations[..count], @trust) {
+    return false
+  }
 
   @generations[..count].all(each => {
     (each.file.size == 0 or each.file.modified < removed.modified)

@@ -52,8 +52,14 @@ test "a file and its unfinished compressed copy are tied" {
 }
 
 test "names that say nothing are ordered by time" {
-  expect summary([log("w", 1, 5, 0s), log("x", 2, 0, 1m), log("y", 3, 5, 1h), log("z", 4, 5, 1h)])
-    == "y:tie z:tie x:empty w"
+  logs = [log("w", 1, 5, 0s), log("x", 2, 0, 1m), log("y", 3, 5, 1h), log("z", 4, 5, 1h)]
+  expect summary(logs, :times) == "y:tie z:tie x:empty w"
+  expect summary(logs) == "y:no_order z:no_order x:no_order w:no_order"
+}
+
+test "names that differ only in their numbers are ordered by time, even beside an empty file" {
+  logs = [log("w1", 1, 5, 0s), log("lock", 2, 0, 1m), log("w2", 3, 5, 1h), log("w3", 4, 5, 1h)]
+  expect summary(logs) == "w2:tie w3:tie lock:empty w1"
 }
 
 test "a file with two names counts once" {
