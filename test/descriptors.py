@@ -5,7 +5,7 @@ import subprocess
 import sys
 
 sys.dont_write_bytecode = True
-from rig import Report, at, four_logs, holding, write_log
+from rig import Report, at, four_logs, holding, other_disk, write_log
 
 NO_LOG = "? ? ? ? position unknown: it has no log open"
 
@@ -92,6 +92,15 @@ def a_log_that_moved_away_hides_the_position(logs):
             assert report.passed() == [], report.text
 
 
+def a_log_on_another_disk_hides_the_position(logs):
+    with other_disk() as archive:
+        write_log(f"{archive}/a.4", 5000, 14_000)
+        with holding(at(f"{archive}/a.4", 10), at(f"{logs}/a", 4)) as reader:
+            report = Report(logs, [reader])
+            report.expect(reader, "? ? ? ? position unknown: it has a rotated log open")
+            assert report.passed() == [], report.text
+
+
 def a_removed_log_may_have_a_backup_link(logs):
     with holding(at(f"{logs}/a.3", 900)) as reader:
         os.link(f"{logs}/a.3", "backup")
@@ -140,6 +149,7 @@ for check in [
     a_compressed_copy_is_not_passed,
     a_file_removed_elsewhere_is_not_a_log,
     a_log_that_moved_away_hides_the_position,
+    a_log_on_another_disk_hides_the_position,
     a_removed_log_may_have_a_backup_link,
     odd_names_are_safe_to_print,
     measuring_touches_no_log_and_moves_no_reader,

@@ -1,6 +1,7 @@
 """Real log files and real readers, for the scripts that run the built program."""
 import os
 import subprocess
+import tempfile
 import time
 from contextlib import contextmanager
 
@@ -21,6 +22,11 @@ def four_logs(folder):
     write_log(f"{folder}/a.2", 200, 1.5 * HOUR)
     write_log(f"{folder}/a.1", 30, 0.5 * HOUR)
     write_log(f"{folder}/a", 4, 0)
+
+
+def other_disk():
+    """A temporary folder that's on another file system than the logs."""
+    return tempfile.TemporaryDirectory(dir="/dev/shm")
 
 
 class Holder:
