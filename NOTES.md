@@ -48,6 +48,10 @@
 - A position is also unknown if the offset is past the end of the file, if the reader has a rotated
   log of this name open in another folder, or if another process takes its number meanwhile. That
   can't be ruled out for a reader whose descriptors couldn't be read at the first look.
+- That other folder may be on any disk. If the logs form no series, a file there counts as one of
+  them if it fits `--match`, has a number, and differs from a log's name only in numbers.
+- A `.nfs…` file in the folder is a removed log to a reader that has it open. Its place is in doubt
+  unless times are trusted.
 - Only the named process is looked at, and not its children. A number that's given twice counts once.
 - The report describes the second look. A look is retried for about half a second if names change
   during it, and then the command fails.

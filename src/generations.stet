@@ -432,10 +432,15 @@ fn is_compressed_copy(file: LogFile, original: LogFile) -> Bool {
 // only ever lowers a rank, so an old name still ranks above theirs.
 fn History.surely_follows(self, removed: LogFile, count: Size) -> Bool {
   named = classify(removed, @series)
-  if @series is not none and named.rank is none and not named.is_live { return false }
-  if @series is none and not times_can_place(removed, @generations[..count], @trust) {
-    return false
+  may_be_log = if @series is not none {
+    named.rank is not none or named.is_live
+  } else {
+    times_can_place(removed, @generations[..count], @trust)
+      and (@trust == :times
+        or @generations.any(each => names.stem(each.file.name) == names.stem(removed.name)))
   }
+
+  if not may_be_log { return false }
 
   @generations[..count].all(each => {
     (each.file.size == 0 or each.file.modified < removed.modified)

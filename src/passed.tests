@@ -96,5 +96,7 @@ test "a file that isn't a log takes its reader beyond nothing, however the logs 
   logs = hourly_logs(naming, rotated) + if is_removed { [] } else { [other] }
   history = generations.order(logs, if trusts_names { :names } else { none })
   opened = if is_removed { removed_log(other, size) } else { open_log(99, size) }
-  expect not find(history.generations, [position.locate(history, [opened])]).has(true)
+  reader = position.locate(history, [opened])
+  expect not find(history.generations, [reader]).has(true)
+  expect reader is :known(place, _) and not place.is_sure
 }

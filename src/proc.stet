@@ -32,19 +32,27 @@ pub type Wanted {
   log_folder: folder.Identity,
   pattern: Text,
   logs: Set<FileId>,      // the files that are in the folder now
-  devices: Set<Int>,      // where a log that has left the folder may be
   live_names: Set<Text>,  // the logs' names, without their numbers or dates
+  stems: Set<List<u8>>,   // what their names have in common, if they form no series
 }
 
 pub fn Wanted.new(log_folder: folder.Identity, pattern: Str, listed: [LogFile]) -> Wanted {
-  ids = listed.map(log => log.id)
+  has_series = listed.any(log => names.parse(log.name) is not none)
   Wanted {
     log_folder,
     pattern,
-    logs: Set.of(ids),
-    devices: Set.of((ids + [log_folder.id]).map(id => id.device)),
+    logs: Set.of(listed.map(log => log.id)),
     live_names: Set.of(listed.map(log => names.parse(log.name)?.series.live_name else log.name)),
+    stems: if has_series { Set() } else { Set.of(listed.map(log => names.stem(log.name))) },
   }
+}
+
+// A stem is weaker evidence than a series, so the pattern can rule it out.
+fn Wanted.is_rotated_name(self, name: Str) -> Bool {
+  (names.parse(name) is some(rotated) and @live_names.has(rotated.series.live_name))
+    or (names.has_number(name)
+      and @stems.has(names.stem(name))
+      and folder.is_selected(name, @pattern))
 }
 
 // The process is reading what looks like a rotated log, but it's elsewhere. It may well be behind
@@ -64,7 +72,7 @@ fn read_descriptor(pid: Pid, number: Int, wanted: Wanted) -> OpenLog? {
   link: Path = "/proc/{pid}/fd/{number}"
   before = try file_details.metadata(link.any_links(), follow: true)
   id = folder.id_of(before)
-  if before.kind is not :file or not wanted.devices.has(id.device) { return none }
+  if before.kind is not :file { return none }
 
   text = io.read("/proc/{pid}/fdinfo/{number}") catch io.Error { reason: :missing, .. } {
     return none
@@ -87,10 +95,8 @@ data Location { path: Text, is_removed: Bool }
 
 // Returns none if the descriptor has been closed.
 fn location_of(link: Path) -> Location? {
-  target = io.real_path(link.any_links()) catch io.Error { reason: :missing, .. } {
-    try run_readlink(link)
-  }
-
+  // The path may be gone, or too long once it's marked as deleted, or closed to this user.
+  target = io.real_path(link.any_links()) catch _ { try run_readlink(link) }
   path = target.trim_suffix(" (deleted)")
   Location { path, is_removed: path.size < target.size }
 }
@@ -107,15 +113,12 @@ fn run_readlink(link: Path) -> Text? {
 fn removed_log_name(pid: Pid, location: Location, wanted: Wanted) -> Text? {
   (parent, last) = location.path.cut_last('/')
   name = try last
-  if location.is_removed
-      and folder.is_selected(name, wanted.pattern)
-      and is_log_folder(pid, parent, wanted) {
-    return name
-  }
 
-  if names.parse(name) is some(rotated) and wanted.live_names.has(rotated.series.live_name) {
-    fail ReadsElsewhere {}
-  }
+  // NFS keeps a removed file under a hidden name for as long as it's open.
+  may_be_removed_log =
+    (location.is_removed and folder.is_selected(name, wanted.pattern)) or name.starts_with(".nfs")
+  if may_be_removed_log and is_log_folder(pid, parent, wanted) { return name }
+  if wanted.is_rotated_name(name) { fail ReadsElsewhere {} }
 
   none
 }

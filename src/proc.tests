@@ -1,3 +1,5 @@
+import ./samples { log }
+
 const fields = "S 1 1 1 0 -1 4194304 143 0 1 0 0 0 0 0 20 0 1 0 33540 2990080 400\n"
 
 test parse_stat {
@@ -20,4 +22,19 @@ test is_reading {
   0o100001   => false
   0o102002   => false
   0o10000000 => false
+}
+
+// Whether a file that's outside the folder is taken for one of its rotated logs.
+fn is_rotated(name: Str, listed: Str, pattern: Str) -> Bool {
+  file = log(listed, 1, 0, 0s)
+  Wanted(folder.Identity { id: file.id, path: "/logs" }, pattern, [file]).is_rotated_name(name)
+}
+
+test is_rotated {
+  "a.log.9", "a.log", "*.log"                      => true
+  "a.9.log", "a.log", "*"                          => true
+  "a.log", "a.log", "*"                            => false
+  "depot8.log.1", "depot7.log.1", "*"              => false
+  "depot7-1799.log", "depot7-1800.log", "depot7-*" => true
+  "depot8-1799.log", "depot7-1800.log", "depot7-*" => false
 }
