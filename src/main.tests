@@ -307,6 +307,16 @@ test "the warning depends on the schedule" with scenarios {
   })
 }
 
+test "touching an old log doesn't hide a warning about another" with scenarios {
+  with_machine(() => {
+    write_log("a.4", 600, 210m)
+    write_log("a.2", 200, each(90m, 0s))
+    start_reader(11, "a.4", 0)
+    result = run_during("logs 11 --interval 1m --keep 3", () => seek(11, 15))
+    expect line_of(result, "a.3").ends_with("at risk for 11") and result.exit_code == 1
+  })
+}
+
 test "a reader whose speed is unknown isn't said to be safe from retention" with scenarios {
   with_machine(() => {
     start_reader(11, "a.3", 500)
