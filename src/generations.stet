@@ -363,6 +363,33 @@ fn doubt_disputes(edit rotated: [Generation]) {
   }
 }
 
+// The log that the last rotation put aside. If no file has the live name, the newest is taken to
+// be the live one.
+pub fn History.newest_rotated(self) -> Generation? {
+  // In a series, its name is the last but one, whatever has been done to any file's time.
+  claim if @series is not none {
+    if result is some(found) {
+      @generations.count(each => is_named_before(found, each)) <= 1
+        and @generations.count(each => each.is_named() and not is_named_before(each, found)) >= 2
+    } else {
+      @generations.count(each => each.is_named()) < 2
+    }
+  }
+
+  claim if @series is none { result == @generations.get(@generations.size - 2) }
+
+  [.., rotated, _] = @generations.filter(each => each.doubt != :other_name) else return none
+  rotated
+}
+
+fn Generation.is_named(self) -> Bool { @rank is not none or @is_live }
+
+spec fn is_named_before(a: Generation, b: Generation) -> Bool {
+  not a.is_live
+    and a.rank is some(first)
+    and (b.is_live or (b.rank is some(second) and first < second))
+}
+
 // How many rotations the generation has been through. Its number may say more than a count of the
 // later ones does, if some of those are missing.
 pub fn History.times_rotated(self, at: Size) -> Size {

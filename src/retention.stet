@@ -32,7 +32,7 @@ pub fn Schedule.time_left(self, history: History, now: Moment) -> List<Duration>
 
   if @keep is none and @max_age is none { return none }
 
-  next_rotation = @until_rotation(history.generations, now)
+  next_rotation = @until_rotation(history, now)
   List.filled_by(history.generations.size, at => {
     var left = forever
     if @keep is some(keep) {
@@ -62,7 +62,7 @@ pub spec fn micros_allowed(schedule: Schedule, history: History, now: Moment, at
 
   if schedule.keep is some(keep) {
     period = schedule.period.micros()
-    next = micros_to_rotation(period, history.generations, now)
+    next = micros_to_rotation(period, history, now)
     allowed = min(allowed, next + period * (keep - history.generations[at + 1..].size))
     if history.series?.scheme == :numbered and generation.rank is some([rank]) {
       allowed = min(allowed, next + period * (keep + rank))
@@ -73,24 +73,22 @@ pub spec fn micros_allowed(schedule: Schedule, history: History, now: Moment, at
 }
 
 // The next rotation is a period after the last write to the newest rotated log, or else is due now.
-spec fn micros_to_rotation(period: Int, generations: [Generation], now: Moment) -> Int {
-  series = generations.filter(each => each.doubt != :other_name)
-  if series.size < 2 { return 0 }
-  since = now.micros() - series[series.size - 2].file.modified.micros()
+spec fn micros_to_rotation(period: Int, history: History, now: Moment) -> Int {
+  rotated = history.newest_rotated() else return 0
+  since = now.micros() - rotated.file.modified.micros()
   max(period - max(since, 0), 0)
 }
 
 // The last rotation is taken to be the last write to the newest rotated log. If that log went quiet
 // earlier, removals are forecast too soon, which is the safe side.
-fn Schedule.until_rotation(self, generations: [Generation], now: Moment) -> Duration {
+fn Schedule.until_rotation(self, history: History, now: Moment) -> Duration {
   claim 0s <= result <= @period
-  claim result.micros() <= micros_to_rotation(@period.micros(), generations, now)
+  claim result.micros() <= micros_to_rotation(@period.micros(), history, now)
   claim if now < year_10000 {
-    result.micros() == micros_to_rotation(@period.micros(), generations, now)
-      or result > thirty_years
+    result.micros() == micros_to_rotation(@period.micros(), history, now) or result > thirty_years
   }
 
-  [.., rotated, _] = generations.filter(each => each.doubt != :other_name) else return 0s
+  rotated = history.newest_rotated() else return 0s
   (rotated.file.modified + @period - now).clamp(0s, @period)
 }
 
