@@ -60,6 +60,7 @@
 - A reader is gaining if it read something and its backlog shrank between the looks.
 - Its speed is unknown if it moved backward, or if a log ahead of it was removed, compressed or cut
   short meanwhile. Retention then isn't checked for it, and the report says so.
-- The next rotation is taken to be one period after the last write to the newest rotated log.
+- The next rotation is taken to be one period after the last write to the newest rotated log. In a
+  series, names say which that is. If no file has the live name, the newest is taken to be live.
 - Only generations that exist now are forecast. The file that a reader has open isn't at risk, and nor
   is an empty one. Arriving just as a log is removed counts as too late.

@@ -185,8 +185,7 @@ fn order_by_names(generations: [Generation], checks_times: Bool) -> List<Generat
   claim is_in_order(result, if checks_times { none } else { :names })
   claim doubts_strays(result) and (not checks_times or doubts_disputes(result))
 
-  var rotated = generations.filter(each => each.rank is not none)
-  rotated.sort_by(each => copy each.rank else [])
+  var rotated = sorted_by_rank(generations.filter(each => each.rank is not none))
   prove every each in rotated { each.rank is not none and not each.is_live }
   prove is_in_order(rotated, :names)
   doubt_ties(edit rotated, (a, b) => a.rank == b.rank)
@@ -213,6 +212,13 @@ fn order_by_names(generations: [Generation], checks_times: Bool) -> List<Generat
   prove every each in merged { each.rank is none or rotated.has(each) }
   prove not checks_times or doubts_disputes(merged)
   merged + live
+}
+
+fn sorted_by_rank(rotated: [Generation]) -> List<Generation> {
+  proved require every each in rotated { each.rank is not none and not each.is_live }
+  claim is_permutation(result, rotated) and is_in_order(result, :names)
+
+  rotated.sorted_by(each => copy each.rank else [])
 }
 
 // Every generation is in one of three parts: the series, the strays or the live log.
@@ -378,7 +384,19 @@ pub fn History.newest_rotated(self) -> Generation? {
 
   claim if @series is none { result == @generations.get(@generations.size - 2) }
 
-  [.., rotated, _] = @generations.filter(each => each.doubt != :other_name) else return none
+  if @series is none { return @generations.get(@generations.size - 2) }
+
+  ranked = sorted_by_rank(@generations.filter(each => each.rank is not none and not each.is_live))
+  named = ranked + @generations.filter(each => each.is_live)
+  prove is_permutation(named, @generations.filter(each => each.is_named()))
+  [.., rotated, _] = named else return none
+  spec last = named.size - 1
+  prove every each in named[..last] { not is_named_before(rotated, each) }
+  prove named[..last].count(each => is_named_before(rotated, each)) == 0
+  prove named.count(each => is_named_before(rotated, each)) <= 1
+  prove not is_named_before(named[last], rotated) and not is_named_before(rotated, rotated)
+  prove named[last - 1..].count(each => each.is_named() and not is_named_before(each, rotated)) == 2
+  prove named.count(each => each.is_named() and not is_named_before(each, rotated)) >= 2
   rotated
 }
 

@@ -30,6 +30,12 @@ test "the next rotation is never overdue, or over a period away" {
   expect minutes_left(1, logs: [log("a", 2, 9, 0s)]) == [60]
 }
 
+test "nor is it put off by a write to an older log" {
+  (older, newer) = each(("a.2", "a.1"), ("a-2027030107", "a-2027030108"))
+  logs = [log(older, 1, 9, 1m), log(newer, 2, 9, 30m), log("a", 3, 9, 0s)]
+  expect minutes_left(2, logs: logs)?.last() == 150
+}
+
 test "a stray file doesn't put off the next rotation" {
   expect minutes_left(9, logs: four_logs() + [log("state", 5, 1, 0s)])?.last() == 570
 }
