@@ -140,6 +140,19 @@ def removed_logs_with_the_same_time_both_count(logs):
         Report(logs, [reader]).expect(reader, "a.3 (removed) 0 51234")
 
 
+def logs_too_large_to_add_up_are_refused(_):
+    with other_disk() as logs:
+        four_logs(logs)
+        write_log(f"{logs}/a.4", 2**63 - 1, 14_000)
+        with holding(at(f"{logs}/a.4", 0)) as reader:
+            command = [os.environ["PROGRAM"], "--interval", "1ms", logs, str(reader.pid)]
+            for change in [lambda: None, lambda: os.remove(f"{logs}/a.4")]:
+                change()
+                result = subprocess.run(command, capture_output=True, text=True, timeout=120)
+                refusal = (2, "behind: the logs add up to 8 EiB or more\n")
+                assert (result.returncode, result.stderr) == refusal, result
+
+
 for check in [
     renaming_changes_no_backlog,
     only_reading_a_log_counts,
@@ -154,6 +167,7 @@ for check in [
     odd_names_are_safe_to_print,
     measuring_touches_no_log_and_moves_no_reader,
     removed_logs_with_the_same_time_both_count,
+    logs_too_large_to_add_up_are_refused,
 ]:
     four_logs(check.__name__)
     check(check.__name__)
