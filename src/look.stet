@@ -43,6 +43,13 @@ pub fn take_look(log_folder: Path, pattern: Str, trust: Trust?, pids: [Pid]) -> 
     every each in result.readers { each.position is :unknown(_) or each.process is not none }
   }
 
+  // No backlog is worked out from logs whose sizes can't be added up.
+  claim before position.locate(history, open_logs) {
+    history.generations.sum(each => each.file.size)
+        + open_logs.sum(open => open.removed?.size else 0)
+      <= Int.max_value()
+  }
+
   identity = folder.identify(log_folder)
   (logs, sightings) = between_equal_listings(
     () => folder.list(log_folder, pattern),
