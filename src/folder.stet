@@ -5,9 +5,6 @@ import io
 import unix { Metadata }
 import ./files { ByteCount, FileId, LogFile }
 
-// Sizes are added up in an Int, which only sparse files could overflow.
-pub data TooLarge {}
-
 pub fn id_of(details: Metadata) -> FileId {
   FileId { device: details.device, inode: details.inode }
 }
@@ -29,7 +26,7 @@ pub fn is_selected(name: Str, pattern: Str) -> Bool {
 // Returns the regular files whose names match, following links. A file is listed once for each of
 // its names. Returns none if a name went away meanwhile, since its file may now have another.
 pub fn list(folder: Path, pattern: Str) -> List<LogFile>? {
-  var logs = List<LogFile>(), total = 0
+  var logs = List<LogFile>()
   for name in io.list_names(folder) {
     if not is_selected(name, pattern) { continue }
     path: Path = "{folder}/{name}"
@@ -38,10 +35,7 @@ pub fn list(folder: Path, pattern: Str) -> List<LogFile>? {
       details = file_details.metadata(path.any_links(), follow: true) else continue
     }
 
-    if details.kind is not :file { continue }
-
-    total = total.checked_add(details.size) else fail TooLarge {}
-    logs.push(describe(name, details))
+    if details.kind is :file { logs.push(describe(name, details)) }
   }
 
   logs

@@ -15,7 +15,7 @@ pub data Reader { pid: Pid, process: Process?, position: Position, seen_at: Mono
 // There's one reader for each process number that was named, in that order.
 pub data Look { history: History, readers: List<Reader> }
 
-pub type Failure = no_logs | keeps_changing
+pub type Failure = no_logs | keeps_changing | too_large
 
 type Sighting = seen(Process, List<OpenLog>) | missed(Unknown)
 
@@ -58,10 +58,19 @@ pub fn take_look(log_folder: Path, pattern: Str, trust: Trust?, pids: [Pid]) -> 
   if logs.is_empty() { fail Failure.no_logs }
 
   history = generations.order(logs, trust)
+  if sightings.any(((_, sighting, _)) => is_too_large(history, sighting)) { fail Failure.too_large }
+
   Look {
     history,
     readers: sightings.map(((pid, sighting, seen_at)) => reader(history, pid, sighting, seen_at)),
   }
+}
+
+// Sizes are added up in an Int, which only sparse files could overflow.
+fn is_too_large(history: History, sighting: Sighting) -> Bool {
+  :seen(_, open_logs) = sighting else return false
+  listed = history.generations.sum(each => i128(each.file.size))
+  listed + open_logs.sum(open => i128(open.removed?.size else 0)) > Int.max_value()
 }
 
 // Returns the second listing, whose sizes were read after the offsets. Otherwise a reader at the

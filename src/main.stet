@@ -5,7 +5,6 @@ import cli
 import io
 import tasks
 import ./findings
-import ./folder
 import ./generations { Trust }
 import ./look
 import ./proc { Pid }
@@ -142,7 +141,8 @@ fn main() -> u8 {
         io.report(cannot_measure, "behind: found no logs in {options.folder}")
       look.Failure(:keeps_changing) =>
         io.report(cannot_measure, "behind: the names in {options.folder} keep changing")
-      folder.TooLarge(_) => io.report(cannot_measure, "behind: the logs add up to 8 EiB or more")
+      look.Failure(:too_large) =>
+        io.report(cannot_measure, "behind: the logs add up to 8 EiB or more")
     }
   }
 }
