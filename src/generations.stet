@@ -323,6 +323,7 @@ fn doubt_disputes(edit rotated: [Generation]) {
       rotated[i].file.size == 0 or (latest is some(time) and rotated[i].file.modified <= time)
     }
 
+    // This pass doubts the second file of each pair.
     invariant every j in 0..at {
       every i in 0..j {
         rotated[i].file.size == 0
@@ -390,6 +391,8 @@ pub fn History.newest_rotated(self) -> Generation? {
   named = ranked + @generations.filter(each => each.is_live)
   prove is_permutation(named, @generations.filter(each => each.is_named()))
   [.., rotated, _] = named else return none
+
+  // Only the last can be named after it, and neither of the last two is named before it.
   spec last = named.size - 1
   prove every each in named[..last] { not is_named_before(rotated, each) }
   prove named[..last].count(each => is_named_before(rotated, each)) == 0
