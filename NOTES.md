@@ -4,9 +4,25 @@
 - The spec doesn't say where the retention schedule comes from. It's given by `--keep`, `--max-age`
   and `--rotate-every`. With neither limit, the report says that retention wasn't checked.
 - The spec doesn't say how generations are named, or whether the folder has other files. The rules
-  under Order are a guess at the usual schemes.
+  under Order are a guess at the usual schemes. Separate logs whose names differ only in numbers,
+  such as `truck17.log` and `truck18.log`, are taken for generations of one. Should times alone ever
+  be believed without `--trust times`?
+- Should `--trust times` keep a file that's named otherwise in doubt? It doesn't, so that a renamed
+  log can be passed. But then a reader with only its lock file open passes every older log, unless
+  `--match` leaves that file out.
+- Do the importers read old logs in a way that can't be seen? One that follows the live log counts as
+  beyond the others, even if it's in one of them through a child process, a mapping with no
+  descriptor, or a descriptor that also appends. So does one whose old log has been given an unrelated
+  name that's hidden, outside `--match` or in another folder. The alternative is to pass less.
+- Is the log rotated by copying and truncating? Once the live log grows past a reader's old offset,
+  the copy is listed as passed, even if the reader never finished it. Nothing in a look shows that.
+- Should a rotated log be passed while it's still being written to? If the writer never reopens the
+  log, a reader in the empty live one is caught up, and the growing `a.log.1` is passed.
+- Should a reader that's stuck in the live log get a warning? It gets none until the next rotation
+  puts a generation ahead of it, so the exit code is 0, though its row says that it read nothing.
 - Should a compressed generation count at its original size? It counts at its size on disk, and the
-  report says so. A backlog that includes one is then too small for a reader that unpacks it first.
+  report says so. A backlog that includes one is then too small for a reader that unpacks it first,
+  and a retention warning can be missed, with exit code 0. Should that exit with 3?
 - Is a reader "seen beyond" a log while it also has an unfinished file open whose place is in doubt?
   That file may be an older generation, so the safer answer is taken: nothing is passed. An importer
   that keeps a state file open in the log folder then needs `--match`.
@@ -14,6 +30,9 @@
   live log comes last until it's rotated, and then its time puts it before that file, so the backlog
   of a reader in either can change. If that file is a rotated log, the two are reported as disputed,
   and `--trust names` keeps the backlog. If it's named otherwise, `--match` does. Should names win?
+- Should a dispute ahead of a reader make its retention forecast unknown? It's forecast in the order
+  of times. If a large log is touched and the reader goes by names, a warning can be missed, with exit
+  code 0. `--trust names` gives the warning.
 
 ## Rules that must always hold
 1. A reader's backlog is the rest of its current file plus every later generation.
@@ -45,6 +64,8 @@
 - A log that was removed from the folder is still a position while it's open. It's placed by its time,
   and its compressed copy is neither passed nor counted in that reader's backlog. Another
   removed log that it has open counts once, if it's later or was last written at the same time.
+- A compressed copy is only recognized if it kept the log's time, as gzip and xz do. Otherwise it
+  counts as a later generation, which makes the backlog too large and can cause a needless warning.
 - A position is also unknown if the offset is past the end of the file, if the reader has a rotated
   log of this name open in another folder, or if another process takes its number meanwhile. That
   can't be ruled out for a reader whose descriptors couldn't be read at the first look.
@@ -62,5 +83,6 @@
   short meanwhile. Retention then isn't checked for it, and the report says so.
 - The next rotation is taken to be one period after the last write to the newest rotated log. In a
   series, names say which that is. If no file has the live name, the newest is taken to be live.
+- Every later file counts toward `--keep`, even one in doubt, so strays make a forecast too early.
 - Only generations that exist now are forecast. The file that a reader has open isn't at risk, and nor
   is an empty one. Arriving just as a log is removed counts as too late.

@@ -38,16 +38,20 @@ It looks twice, five seconds apart, and prints:
 | `--max-age 48h` | Retention removes a generation this long after its last write |
 | `--rotate-every 30m` | How often the log rotates, if that isn't hourly |
 | `--match 'positions*'` | Which names are generations, if the folder has other files too |
-| `--trust names`, `--trust times` | Which to order the generations by, if the two disagree |
+| `--trust names`, `--trust times` | Which to order the generations by, if the two disagree or the names give no order |
+
+With `--trust times`, any file in the folder can pass for a log, so use `--match` to leave out lock
+files and the like.
 
 It exits with 1 for a retention warning, or else with 3 if a reader's position or speed is unknown
 or in doubt, or else with 0. It exits with 2 if it couldn't measure at all.
 
 An offset says what a process has asked the kernel for, and not what it has finished importing. A
 reader that uses `pread` or `mmap` never moves its offset, so it seems to be stuck at the start of
-its file. "Passed" means that every reader is beyond a log, even one that skipped it. Names change at
-the next rotation, so don't act on an old report. To place a reader whose log has been removed, the
-program runs `readlink`.
+its file. If it closes a file that it has mapped, or has a child process read it, that file isn't
+seen at all. "Passed" means that every reader is beyond a log, even one that skipped it, or whose
+writer is still adding to it. Names change at the next rotation, so don't act on an old report. To
+find the name of a removed file that a reader has open, the program runs `readlink`.
 
 ## What's proved
 
@@ -56,17 +60,21 @@ and dates that were read from the names. They cover the runs that get as far as 
 
 **Order**
 - Every listed file is a generation exactly once, however many names it has.
-- The live log comes last. The others are in order of time, with ties settled by number or date,
-  unless `--trust` picks one of the two.
+- The live log comes last, if it has its series' plain name and that isn't a link to a dated or
+  numbered one. The others are in order of time, with ties settled by number or date, unless
+  `--trust` picks one of the two.
 - Where names give the order, a file that's named otherwise is in doubt. So are two that aren't empty
   and whose names and times disagree, unless names are trusted.
+- Where names give no order, two files with data are only both free of doubt if their names are alike
+  and the older one's has a number, or if times are trusted.
 
 **Backlogs**
 - A reader's backlog is the rest of its current file plus every later generation. A file in the
   folder is recognized by its device and inode, and not by its name. A later log that has been removed
   with no compressed copy counts once, if the reader has it open.
 - A reader is never put beyond a generation that it has open and hasn't finished.
-- A reader with no log open has an unknown position.
+- A reader with no log open has an unknown position. Any listed file counts as a log here, even one
+  in doubt.
 - Adding one to every log's number and starting an empty live log changes no backlog. That's for a
   folder with only those logs, and without `--trust times`. The live log has to have been written
   last, unless names are trusted.
@@ -78,16 +86,18 @@ and dates that were read from the names. They cover the runs that get as far as 
 - A generation is passed only if every process on the command line was seen beyond it, and was the
   same process at both looks.
 - Nothing is passed while a reader is at a file whose place is in doubt, or has yet to finish one.
-- The newest generation is never passed, and nor is one whose place is in doubt. Any other is, once
-  every reader is surely beyond it.
+- The last generation in that order is never passed, and nor is one whose place is in doubt. Any
+  other is, once every reader is surely beyond it.
 
 **Retention**
 - If a speed is measured and the reader's log is in the folder, it's the bytes between the two offsets
   over the time between the looks.
 - No generation is forecast to last longer than `--keep` or `--max-age` lets it, taking the next
-  rotation to be one period after the last write to the newest rotated log.
+  rotation to be one period after the last write to the newest rotated log. Where names give the
+  order, they say which log that is.
 - If a reader's position and speed are known, and it won't reach a later generation that isn't empty
-  in that time, the report has a warning that names the reader, and the exit code is 1.
+  in that time, the report has a warning that names the reader, and the exit code is 1. That goes by
+  the order above and by sizes on disk, so a disputed or compressed log can hide a risk.
 - The exit code is 0 only if there's no warning, and every position and speed is known and not in
   doubt.
 
@@ -97,15 +107,16 @@ The compiler checks that the program changes no file, and it may start no progra
 
 - Reading /proc and the folder, telling which descriptors are logs, and looking again during a
   rotation.
-- Reading numbers and dates from names, choosing the series and its live log, and doubting ties and
-  empty files.
+- Reading numbers and dates from names, telling whether names are alike, choosing the series and its
+  live log, and doubting ties and empty files.
+- That a file isn't put in doubt without a reason.
 - Rotations of dated or zero-based names, and ones that also remove the oldest log.
-- Recognizing a removed log's compressed copy, and checking a removed log's name against its time.
+- Recognizing a removed log's compressed copy, and whether its name lets it be placed for sure.
 - Deciding when a speed can be measured, and the speed of a reader in a removed log.
 - The report's tables, and the rest of its wording. That includes printing "passed" beside the right
   logs, and never showing an unknown position as caught up.
 
 The tests in src/ use a simulated machine, and compare backlogs, passed logs and warnings with plain
 models. The scripts in test/ use real processes, with logs that are renamed while they're measured,
-and a year of hourly logs. They also check that measuring moves no reader and touches no log. A
-reader in a container hasn't been tested.
+logs that have moved to another disk, and a year of hourly logs. They also check that measuring moves
+no reader and touches no log. A reader in a container hasn't been tested, and NFS is only imitated.
