@@ -15,6 +15,15 @@ fn with_machine(scene: fn()) {
   })
 }
 
+// The rotated logs have 100,000 bytes each. The live one has 50,000, and is a minute old.
+fn with_large_logs(rotated: Int, scene: fn()) {
+  scenarios.run(main, autostart: false, () => {
+    for number in 1..=rotated { write_log("a.{number}", 100_000, 1h * number - 30m) }
+    write_log("a", 50_000, 1m)
+    scene()
+  })
+}
+
 fn write_log(name: Str, size: Size, age: Duration) {
   main_host().edit_disk(disk => {
     disk.time = (start - age).micros() * 1000
@@ -40,6 +49,19 @@ fn start_reader(pid: Int, name: Str, offset: Int) {
       file_details.make_hard_link("logs/{name}", "/proc/{pid}/fd/3") catch e { panic("{e}") }
     }
   })
+}
+
+fn rename(from: Path, to: Path) {
+  main_host().edit_disk(disk => {
+    with Fs, Disk, FileInfo, FileControl = edit disk {
+      if Fs.rename(:path(from), :path(to)) is not :done { panic("the file is there") }
+    }
+  })
+}
+
+fn move_reader(pid: Int, name: Str, offset: Int) {
+  rename("/proc/{pid}/fd/3", "closed")
+  start_reader(pid, name, offset)
 }
 
 // Runs the command, and makes a change between its two looks.
@@ -127,15 +149,9 @@ fn name_after(rotations: Int) -> Text {
 }
 
 fn rotate(count: Int) {
-  main_host().edit_disk(disk => {
-    with Fs, Disk, FileInfo, FileControl = edit disk {
-      for number in reverse 0..count {
-        from: Path = "logs/{name_after(number)}"
-        to: Path = "logs/{name_after(number + 1)}"
-        if Fs.rename(:path(from), :path(to)) is not :done { panic("the log is there") }
-      }
-    }
-  })
+  for number in reverse 0..count {
+    rename("logs/{name_after(number)}", "logs/{name_after(number + 1)}")
+  }
 
   write_log("a", 0, -1s)
 }
@@ -195,6 +211,32 @@ test "the printed backlogs and passed logs match a plain model, across a rotatio
 
       expect line_of(result, name_after(newest - at)).ends_with(ending)
     }
+  })
+}
+
+test "a rotated log that's still being written isn't passed" with scenarios {
+  with_large_logs(3, () => {
+    write_log("a", 0, 1m)
+    start_reader(11, "a", 0)
+    result = run_during("logs 11", () => write_log("a.1", 100_028, -1s))
+    expect line_of(result, "a.1").ends_with("Z still being written")
+    expect line_of(result, "11") == "11 importer a 0 0 0 caught up"
+    expect line_of(result, "Passed") == "Passed by every reader: 2 generations, 200,000 bytes."
+    expect result.exit_code == 3
+  })
+}
+
+test "a log that grew before its rotation is passed" with scenarios {
+  with_large_logs(3, () => {
+    start_reader(11, "a", 0)
+    result = run_during("logs 11", () => {
+      write_log("a", 50_028, -1s)
+      rotate(4)
+      move_reader(11, "a", 0)
+    })
+
+    expect line_of(result, "Passed") == "Passed by every reader: 4 generations, 350,028 bytes."
+    expect result.exit_code == 0
   })
 }
 
