@@ -44,6 +44,11 @@ pub fn of(first: Look, second: Look, schedule: Schedule, now: Moment) -> Finding
     }
   }
 
+  // Nor is one that was seen growing after its rotation.
+  claim every at, is_passed in result.is_passed {
+    if is_passed { not grew_after_rotation(first.history, second.history, at) }
+  }
+
   // Any other is, once every reader that's reported is surely beyond it.
   claim result.is_passed.size == result.generations.size
   claim every at in 0..result.generations.size - 1 {
@@ -101,6 +106,18 @@ pub spec fn is_surely_beyond(reader: Reader, at: Int) -> Bool {
 
 pub spec fn is_same_process(before: Reader, after: Reader) -> Bool {
   before.process is some(was) and after.process is some(now) and was.started == now.started
+}
+
+// The generation is larger than it was at the first look, and had been rotated by then. Either it
+// wasn't the newest, or it had a rotated name and a new live log has been started since.
+pub spec fn grew_after_rotation(first: History, second: History, at: Int) -> Bool {
+  now = second.generations.get(at) else return false
+  any was_at, was in first.generations {
+    was.file.id == now.file.id
+      and was.file.size < now.file.size
+      and (was_at < first.generations.size - 1
+        or (was.rank is not none and second.generations.any(each => each.is_live)))
+  }
 }
 
 // The generation is ahead of the reader and isn't empty, and at the reader's speed it's gone first.

@@ -240,6 +240,41 @@ test "a log that grew before its rotation is passed" with scenarios {
   })
 }
 
+// At the first look, the live log may have yet to be made again after a rotation.
+test "whichever log grows, it's only passed if it was the live one" (
+  grown: Few,
+  current: Few,
+  has_live: Bool,
+  rotates: Bool,
+) with scenarios {
+  with_machine(() => {
+    if not has_live { rename("logs/a", "gone") }
+    grown_number = if has_live { grown % 4 } else { 1 + grown % 3 }
+    shift = Int(has_live and rotates)
+    reader_number = current % 4
+    start_reader(11, "a.3", 0)
+    result = run_during("logs 11", () => {
+      write_log(name_after(grown_number), 2000, 1h * grown_number - 30m)
+      if not has_live { write_log("a", 0, -1s) } else if rotates { rotate(4) }
+      move_reader(11, name_after(reader_number), 0)
+    })
+
+    for number in 0..=3 + shift {
+      ending = if number <= reader_number {
+        "Z"
+      } else if grown_number > 0 and number == grown_number + shift {
+        "Z still being written"
+      } else {
+        "Z passed"
+      }
+
+      expect line_of(result, name_after(number)).ends_with(ending)
+    }
+
+    expect result.exit_code == if result.stdout.contains("still being written") { 3 } else { 0 }
+  })
+}
+
 test "--trust settles an order that's in doubt" with scenarios {
   with_machine(() => {
     write_log("a.3", 1000, 1m)
