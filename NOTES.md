@@ -16,8 +16,9 @@
   name that's hidden, outside `--match` or in another folder. The alternative is to pass less.
 - Is the log rotated by copying and truncating? Once the live log grows past a reader's old offset,
   the copy is listed as passed, even if the reader never finished it. Nothing in a look shows that.
-- Should a rotated log be passed while it's still being written to? If the writer never reopens the
-  log, a reader in the empty live one is caught up, and the growing `a.log.1` is passed.
+- Is the newest log exempt from `still being written` even if it has already been rotated? The first
+  look may find `a.log.1` and no `a.log`. If `a.log.1` then grows and `a.log` appears, rule 7 is taken
+  to win, and `a.log.1` isn't passed.
 - Should a reader that's stuck in the live log get a warning? It gets none until the next rotation
   puts a generation ahead of it, so the exit code is 0, though its row says that it read nothing.
 - Should a compressed generation count at its original size? It counts at its size on disk, and the
@@ -41,6 +42,7 @@
 4. A log is listed as passed only when every reader that I named was seen beyond it.
 5. If retention will remove a log before a reader gets there at its present speed, I'm warned.
 6. Measuring changes no log and disturbs no reader.
+7. A log that was seen growing after its rotation is never listed as passed.
 
 ## Other rules
 ### Order
@@ -76,6 +78,14 @@
 - Only the named process is looked at, and not its children. A number that's given twice counts once.
 - The report describes the second look. A look is retried for about half a second if names change
   during it, and then the command fails.
+
+### Logs that are still being written
+- A generation that would be passed, but wasn't the newest at the first look and is larger at the
+  second, is `still being written`. It isn't counted as passed. Backlogs and the others are unaffected.
+- So is the newest, if it had a rotated name at the first look and a log has the live name at the
+  second.
+- The looks are compared by device and inode, so a new log that's given a removed one's inode between
+  them can get that status needlessly.
 
 ### Speeds and retention
 - A reader is gaining if it read something and its backlog shrank between the looks.

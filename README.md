@@ -44,13 +44,14 @@ With `--trust times`, any file in the folder can pass for a log, so use `--match
 files and the like.
 
 It exits with 1 for a retention warning, or else with 3 if a reader's position or speed is unknown
-or in doubt, or else with 0. It exits with 2 if it couldn't measure at all.
+or in doubt or a rotated log is still being written, or else with 0. It exits with 2 if it couldn't
+measure at all.
 
 An offset says what a process has asked the kernel for, and not what it has finished importing. A
 reader that uses `pread` or `mmap` never moves its offset, so it seems to be stuck at the start of
 its file. If it closes a file that it has mapped, or has a child process read it, that file isn't
-seen at all. "Passed" means that every reader is beyond a log, even one that skipped it, or whose
-writer is still adding to it. Names change at the next rotation, so don't act on an old report. To
+seen at all. "Passed" means that every reader is beyond a log, even one that skipped it. A
+rotated log that grows between the looks is `still being written` instead. Names change at the next rotation, so don't act on an old report. To
 find the name of a removed file that a reader has open, the program runs `readlink`.
 
 ## What's proved
@@ -86,8 +87,9 @@ and dates that were read from the names. They cover the runs that get as far as 
 - A generation is passed only if every process on the command line was seen beyond it, and was the
   same process at both looks.
 - Nothing is passed while a reader is at a file whose place is in doubt, or has yet to finish one.
-- The last generation in that order is never passed, and nor is one whose place is in doubt. Any
-  other is, once every reader is surely beyond it.
+- The last generation in that order is never passed, and nor is one whose place is in doubt, or one
+  that had been rotated by the first look and is larger at the second. Any other is, once every reader
+  is surely beyond it.
 
 **Retention**
 - If a speed is measured and the reader's log is in the folder, it's the bytes between the two offsets
@@ -98,8 +100,8 @@ and dates that were read from the names. They cover the runs that get as far as 
 - If a reader's position and speed are known, and it won't reach a later generation that isn't empty
   in that time, the report has a warning that names the reader, and the exit code is 1. That goes by
   the order above and by sizes on disk, so a disputed or compressed log can hide a risk.
-- The exit code is 0 only if there's no warning, and every position and speed is known and not in
-  doubt.
+- The exit code is 0 only if there's no warning, every position and speed is known and not in doubt,
+  and no log was kept from passing by its growth.
 
 The compiler checks that the program changes no file, and it may start no program but `readlink`.
 

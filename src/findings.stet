@@ -12,12 +12,14 @@ pub data Progress { reader: Reader, speed: Speed, risks: List<Risk>? }
 pub data Findings {
   generations: List<Generation>,
   is_passed: List<Bool>,
+  is_still_written: List<Bool>,  // it would be passed, but grew after its rotation
   readers: List<Progress>,
   has_schedule: Bool,
 }
 
 pub fn of(first: Look, second: Look, schedule: Schedule, now: Moment) -> Findings {
   require first.readers.size == second.readers.size
+  proved require first.history.generations.all_distinct(each => each.file.id)
 
   claim result.generations == second.history.generations
   claim result.readers.size == second.readers.size
@@ -51,12 +53,17 @@ pub fn of(first: Look, second: Look, schedule: Schedule, now: Moment) -> Finding
 
   // Any other is, once every reader that's reported is surely beyond it.
   claim result.is_passed.size == result.generations.size
-  claim every at in 0..result.generations.size - 1 {
-    if result.generations[at].doubt is none
-        and not result.readers.is_empty()
-        and every each in result.readers { is_surely_beyond(each.reader, at) } {
+  claim every at in 0..result.generations.size {
+    if is_left_by_all(result, at) and not grew_after_rotation(first.history, second.history, at) {
       result.is_passed[at]
     }
+  }
+
+  // A generation is said to be still being written just when that's all that keeps it from passing.
+  claim result.is_still_written.size == result.generations.size
+  claim every at, is_still_written in result.is_still_written {
+    is_still_written
+      == (is_left_by_all(result, at) and grew_after_rotation(first.history, second.history, at))
   }
 
   // Nothing is passed if a process that's there now isn't known to be the one that was there first.
@@ -96,8 +103,37 @@ pub fn of(first: Look, second: Look, schedule: Schedule, now: Moment) -> Finding
     Progress { reader, speed, risks: forecast(generations, time_left, reader, speed) }
   })
 
-  is_passed = passed.find(generations, readers.map(each => each.reader.position))
-  Findings { generations, is_passed, readers, has_schedule: time_left is not none }
+  is_left = passed.find(generations, readers.map(each => each.reader.position))
+  has_grown = grown_after_rotation(first.history, second.history)
+  Findings {
+    generations,
+    is_passed: List.filled_by(generations.size, at => is_left[at] and not has_grown[at]),
+    is_still_written: List.filled_by(generations.size, at => is_left[at] and has_grown[at]),
+    readers,
+    has_schedule: time_left is not none,
+  }
+}
+
+// Says of each generation at the second look whether its writer has gone on adding to it.
+fn grown_after_rotation(first: History, second: History) -> List<Bool> {
+  proved require first.generations.all_distinct(each => each.file.id)
+  claim result.size == second.generations.size
+  claim every at, has_grown in result { has_grown == grew_after_rotation(first, second, at) }
+
+  // The newest is normally the live log, but the next one may not have been started yet.
+  is_newest_rotated =
+    first.generations.last()?.rank is not none and second.generations.any(each => each.is_live)
+  count = if is_newest_rotated { first.generations.size } else { first.generations.size - 1 }
+  rotated = first.generations[..max(count, 0)]
+  sizes = Map.of(rotated, each => (each.file.id, each.file.size))
+  second.generations.map(each => sizes.get(each.file.id) is some(size) and size < each.file.size)
+}
+
+spec fn is_left_by_all(found: Findings, at: Int) -> Bool {
+  0 <= at < found.generations.size - 1
+    and found.generations[at].doubt is none
+    and not found.readers.is_empty()
+    and every each in found.readers { is_surely_beyond(each.reader, at) }
 }
 
 pub spec fn is_surely_beyond(reader: Reader, at: Int) -> Bool {
@@ -143,8 +179,13 @@ pub spec fn is_warned(progress: Progress) -> Bool {
   progress.risks is some(risks) and risks.size > 0
 }
 
-pub spec fn is_measured(progress: Progress) -> Bool {
+spec fn is_measured(progress: Progress) -> Bool {
   progress.reader.position is :known(place, _) and place.is_sure and progress.speed is :measured(_)
+}
+
+// Nobody knows where a log that's still being written will end.
+pub spec fn is_all_known(found: Findings) -> Bool {
+  found.readers.all(each => is_measured(each)) and not found.is_still_written.has(true)
 }
 
 fn forecast(
@@ -171,9 +212,9 @@ fn unless_replaced(before: Reader, after: Reader) -> Reader {
 }
 
 pub fn Findings.is_anything_unknown(self) -> Bool {
-  claim result == @readers.any(each => not is_measured(each))
+  claim result == not is_all_known(self)
 
-  @readers.any(each => {
+  @is_still_written.has(true) or @readers.any(each => {
     :known(place, _) = each.reader.position else return true
     not place.is_sure or each.speed is :unmeasured(_)
   })

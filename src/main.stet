@@ -76,6 +76,13 @@ fn run(options: Options) -> u8 {
     }
   }
 
+  // Nor is a log that grew from the first look to the second, after its rotation.
+  claim every findings.of(first, second, _, _) returned found {
+    every at, is_passed in found.is_passed {
+      not is_passed or not findings.grew_after_rotation(first.history, second.history, at)
+    }
+  }
+
   claim before findings.of(_, _, schedule, now) {
     schedule.keep == options.keep
       and schedule.max_age == options.max_age
@@ -84,7 +91,7 @@ fn run(options: Options) -> u8 {
   }
 
   // It prints the report of those findings, and exits with 1 for a warning, or else with 3 if a
-  // position or a speed is unknown or in doubt, or else with 0.
+  // position or a speed is unknown or in doubt or a log is still being written, or else with 0.
   claim findings.of.calls.size <= 1
   claim if succeeds {
     last findings.of returned found
@@ -92,7 +99,7 @@ fn run(options: Options) -> u8 {
       and result
         == if found.readers.any(each => findings.is_warned(each)) {
           1
-        } else if found.readers.all(each => findings.is_measured(each)) {
+        } else if findings.is_all_known(found) {
           0
         } else {
           3

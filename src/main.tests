@@ -240,6 +240,28 @@ test "a log that grew before its rotation is passed" with scenarios {
   })
 }
 
+test "a warning outranks a log that's still being written" with scenarios {
+  with_machine(() => {
+    start_reader(11, "a.1", 0)
+    result = run_during("logs 11 --keep 3", () => write_log("a.3", 1001, 150m))
+    expect line_of(result, "a.3").ends_with("Z still being written") and result.exit_code == 1
+  })
+}
+
+test "the newest dated log is the live one, if no log has the plain name" with scenarios {
+  scenarios.run(main, autostart: false, () => {
+    write_log("a-2027030108", 30, 1m)
+    start_reader(11, "a-2027030108", 0)
+    result = run_during("logs 11", () => {
+      write_log("a-2027030108", 58, 0s)
+      write_log("a-2027030109", 4, -1s)
+      move_reader(11, "a-2027030109", 0)
+    })
+
+    expect line_of(result, "a-2027030108").ends_with("Z passed") and result.exit_code == 0
+  })
+}
+
 // At the first look, the live log may have yet to be made again after a rotation.
 test "whichever log grows, it's only passed if it was the live one" (
   grown: Few,

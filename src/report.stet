@@ -32,6 +32,7 @@ fn generation_table(findings: Findings) -> Text {
   for at, each in findings.generations {
     var status = List<Text>()
     if findings.is_passed[at] { status.push("passed") }
+    if findings.is_still_written[at] { status.push("still being written") }
     if not at_risk[at].is_empty() { status.push("at risk for {at_risk[at].join(", ")}") }
     if each.doubt is some(doubt) { status.push("place in doubt: {doubt.reason}") }
 

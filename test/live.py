@@ -40,6 +40,27 @@ def only_the_quick_reader_escapes_retention():
     assert warned == [slow.pid, stalled.pid] and report.exit_code == 1, report.text
 
 
+def a_log_whose_writer_never_reopened_is_not_passed():
+    four_logs("unreopened")
+    stop = threading.Event()
+
+    def write(rotated):
+        while not stop.wait(0.01):
+            rotated.write(b"x" * 28)
+
+    with holding(at("unreopened/a", 4)) as reader, open("unreopened/a.1", "ab", buffering=0) as log:
+        writer = threading.Thread(target=write, args=(log,))
+        writer.start()
+        try:
+            report = Report("unreopened", [reader], interval="2s")
+        finally:
+            stop.set()
+            writer.join()
+
+    assert report.passed() == ["a.3", "a.2"] and report.exit_code == 3, report.text
+    assert "Z  still being written\n" in report.text, report.text
+
+
 def a_year_of_logs_and_many_readers():
     count = 365 * 24
     hour = lambda index: time.strftime("year/a-%Y%m%d%H", time.gmtime(1767225600 + index * HOUR))
@@ -57,4 +78,5 @@ def a_year_of_logs_and_many_readers():
 
 
 only_the_quick_reader_escapes_retention()
+a_log_whose_writer_never_reopened_is_not_passed()
 a_year_of_logs_and_many_readers()
