@@ -416,6 +416,45 @@ test "touching an old log doesn't hide a warning about another" with scenarios {
   })
 }
 
+// The names of the generations, in the order that they're printed.
+fn order_of(result: CommandResult) -> Text {
+  rows = result.stdout.cut_text("\n\n").0.lines()
+  rows[1..].map(row => "{row.cut(' ').0}").join(" ")
+}
+
+test "touching an old log changes no backlog, and nor does the next rotation" with scenarios {
+  with_large_logs(3, () => {
+    write_log("a.3", 100_000, 0s)
+    start_reader(11, "a", 10)
+    start_reader(12, "a.3", 10)
+    before = run_command("logs 11 12")
+    expect order_of(before) == "a.3 a.2 a.1 a"
+    expect before.stdout.count("place in doubt: names and times disagree") == 3
+    expect line_of(before, "11").starts_with("11 importer a 10 49990 ")
+    expect line_of(before, "12").starts_with("12 importer a.3 10 349990 ")
+    expect before.stdout.count("  passed\n") == 0 and before.exit_code == 3
+
+    rotate(4)
+    after = run_command("logs 11 12")
+    expect line_of(after, "11").starts_with("11 importer a.1 10 49990 ")
+    expect line_of(after, "12").starts_with("12 importer a.4 10 349990 ")
+    expect after.exit_code == 3
+  })
+}
+
+test "touching a large log doesn't hide a warning about the next" with scenarios {
+  sim.set_max_delay(0ms)
+  with_large_logs(4, () => {
+    write_log("a.3", 11_000_000, each(150m, 0s))
+    start_reader(11, "a.4", 0)
+    result = run_during("logs 11 --keep 4", () => seek(11, 5000))
+    expect result.exit_code == 1
+      and result.stdout.ends_with(
+        "\nWARNING: 11 is set to miss 1 generation. a.2 goes in 2.5 h, and the reader needs 3.1 h to get there.\n"
+      )
+  })
+}
+
 test "a reader whose speed is unknown isn't said to be safe from retention" with scenarios {
   with_machine(() => {
     start_reader(11, "a.3", 500)

@@ -64,6 +64,18 @@ def a_removed_log_is_still_a_position(logs):
         assert report.passed() == [], report.text
 
 
+def removing_a_touched_log_changes_no_backlog(logs):
+    with holding(at(f"{logs}/a.3", 900)) as reader:
+        os.utime(f"{logs}/a.3")
+        for old, new in [("a.3", "a.4"), ("a.2", "a.3"), ("a.1", "a.2"), ("a", "a.1")]:
+            os.rename(f"{logs}/{old}", f"{logs}/{new}")
+        write_log(f"{logs}/a", 0, 0)
+        os.remove(f"{logs}/a.4")
+        report = Report(logs, [reader])
+        report.expect(reader, "a.4 (removed) 900 334")
+        assert report.passed() == [] and report.exit_code == 3, report.text
+
+
 def a_compressed_copy_is_not_passed(logs):
     with holding(at(f"{logs}/a.2", 100)) as reader:
         subprocess.run(["gzip", f"{logs}/a.2"], check=True)
@@ -159,6 +171,7 @@ for check in [
     links_lead_to_the_same_log,
     truncation_loses_the_position,
     a_removed_log_is_still_a_position,
+    removing_a_touched_log_changes_no_backlog,
     a_compressed_copy_is_not_passed,
     a_file_removed_elsewhere_is_not_a_log,
     a_log_that_moved_away_hides_the_position,
