@@ -31,6 +31,9 @@ pub fn order(logs: [LogFile], trust: Trust?) -> History {
 
   claim is_in_order(result.generations, trust)
 
+  // Names win over times, unless times are trusted.
+  claim trust == :times or is_in_order(result.generations, :names)
+
   // Where names give the order, a file that's named otherwise is in doubt. So are two with data
   // whose names and times disagree, unless names are trusted.
   claim if result.series is not none {
@@ -437,6 +440,15 @@ pub fn History.gap_of(self, removed: LogFile) -> Gap {
     names.is_compressed(each.file.name)
       and each.file.modified <= removed.modified
       and removed.modified - each.file.modified < 1s
+  }
+
+  // Whatever its time is, no log that's named as a later one comes before it or passes for its
+  // copy.
+  claim if @series is not none and classify(removed, @series).rank is some(own) {
+    (every each in @generations[..result.earlier] { not (each.rank is some(rank) and rank >= own) })
+      and every each in @generations[..result.later_from] {
+        not (each.rank is some(rank) and rank > own)
+      }
   }
 
   // With no copy, the gap is just after the last rotated log that has older data.

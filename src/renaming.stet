@@ -3,7 +3,8 @@ import ./files { LogFile }
 import ./generations { Generation, History, Trust, order }
 import ./position { OpenLog, has_left, locate }
 
-// A rotation adds one to each log's number, numbers the live log, and starts a new one.
+// A rotation adds one to each log's number, numbers the live log, and starts a new one. The logs
+// may have any times at all.
 pub proof fn renumbering_changes_no_backlog(
   before: [LogFile],
   after: [LogFile],
@@ -16,7 +17,6 @@ pub proof fn renumbering_changes_no_backlog(
   require trust != :times
   require are_same_logs(was.generations, now.generations) and are_in(was, open_logs)
   require is_renumbered(was.generations, now.generations)
-  require trust == :names or is_live_newest(was.generations)
 
   claim if locate(was, open_logs) returns :known(_, old_backlog)
       and locate(now, open_logs) returns :known(_, backlog) {
