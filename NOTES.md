@@ -27,17 +27,16 @@
 - Is a reader "seen beyond" a log while it also has an unfinished file open whose place is in doubt?
   That file may be an older generation, so the safer answer is taken: nothing is passed. An importer
   that keeps a state file open in the log folder then needs `--match`.
-- Rule 2 and "times win" conflict if another file was written to after the live log's last write. The
-  live log comes last until it's rotated, and then its time puts it before that file, so the backlog
-  of a reader in either can change. If that file is a rotated log, the two are reported as disputed,
-  and `--trust names` keeps the backlog. If it's named otherwise, `--match` does. Should names win?
-- Should a dispute ahead of a reader make its retention forecast unknown? It's forecast in the order
-  of times. If a large log is touched and the reader goes by names, a warning can be missed, with exit
-  code 0. `--trust names` gives the warning.
+- How far should rule 2 go for a log that's been removed while a reader has it open? Its name stops
+  changing, so it can't always say where the log belongs. The rule holds when retention removes the
+  oldest log. It can fail if times are wrong too, and the log was removed from the middle of the
+  series, or the reader has several removed logs open.
 
 ## Rules that must always hold
 1. A reader's backlog is the rest of its current file plus every later generation.
-2. Renaming logs, as a rotation does, changes nobody's backlog.
+2. Rotating a series changes nobody's backlog, whatever its logs' times are, in a folder with only
+   those logs and without `--trust times`. Under `--trust times`, nor does any other renaming, if the
+   times all differ and the live name stays on the newest.
 3. A reader with no log open has an unknown position. It's never shown as caught up.
 4. A log is listed as passed only when every reader that I named was seen beyond it.
 5. If retention will remove a log before a reader gets there at its present speed, I'm warned.
@@ -50,7 +49,8 @@
   it out. Links are followed, and a file with several names counts once.
 - Names such as `a.log.3` count backward, and names such as `a.log-2027010708` or
   `a-2027-01-07.log` count forward. The largest such series is the log, and its plain name comes last.
-- Where names and times of last write disagree, times win, and those files' places are in doubt.
+- In a series, names give the order, and backlogs and forecasts follow it. Files whose names and
+  times of last write disagree are in doubt, unless names are trusted.
 - A file that's named otherwise is placed by its time, and its place is in doubt.
 - With no such series, or with `--trust times`, times give the order. Ties and empty files are in doubt.
 - With no such series and no `--trust times`, every file is in doubt unless those with data look like
@@ -64,7 +64,9 @@
 - A reader with several logs open is at the earliest. It has left one that it read to the end only if
   it also has the very next one open.
 - A log that was removed from the folder is still a position while it's open. It's placed by its time,
-  and its compressed copy is neither passed nor counted in that reader's backlog. Another
+  but in a series never after a log that's named as a later one. If its time would put it there, its
+  place is in doubt.
+- A removed log's compressed copy is neither passed nor counted in that reader's backlog. Another
   removed log that it has open counts once, if it's later or was last written at the same time.
 - A compressed copy is only recognized if it kept the log's time, as gzip and xz do. Otherwise it
   counts as a later generation, which makes the backlog too large and can cause a needless warning.

@@ -62,8 +62,8 @@ and dates that were read from the names. They cover the runs that get as far as 
 **Order**
 - Every listed file is a generation exactly once, however many names it has.
 - The live log comes last, if it has its series' plain name and that isn't a link to a dated or
-  numbered one. The others are in order of time, with ties settled by number or date, unless
-  `--trust` picks one of the two.
+  numbered one. The others in the series are in order of number or date, whatever their times are.
+  With `--trust times`, or with no series, they're in order of time.
 - Where names give the order, a file that's named otherwise is in doubt. So are two that aren't empty
   and whose names and times disagree, unless names are trusted.
 - Where names give no order, two files with data are only both free of doubt if their names are alike
@@ -77,11 +77,11 @@ and dates that were read from the names. They cover the runs that get as far as 
 - A reader with no log open has an unknown position. Any listed file counts as a log here, even one
   in doubt.
 - Adding one to every log's number and starting an empty live log changes no backlog. That's for a
-  folder with only those logs, and without `--trust times`. The live log has to have been written
-  last, unless names are trusted.
-- Nor does any other renaming, if the logs' times all differ, the live name stays on the newest, and
-  names aren't trusted. Both of these are about readers whose logs are all still in the folder.
-  NOTES.md has the case in which a rotation can change a backlog.
+  folder with only those logs, and without `--trust times`. It holds whatever the logs' times are.
+- Nor does any other renaming under `--trust times`, if the logs' times all differ and the live name
+  stays on the newest. Both of these are about readers whose logs are all still in the folder.
+- In a series, a removed log with a number or a date is never put after a log that's named as a later
+  one.
 
 **Passed logs**
 - A generation is passed only if every process on the command line was seen beyond it, and was the
@@ -99,7 +99,7 @@ and dates that were read from the names. They cover the runs that get as far as 
   order, they say which log that is.
 - If a reader's position and speed are known, and it won't reach a later generation that isn't empty
   in that time, the report has a warning that names the reader, and the exit code is 1. That goes by
-  the order above and by sizes on disk, so a disputed or compressed log can hide a risk.
+  the order above and by sizes on disk, so a compressed log can hide a risk.
 - The exit code is 0 only if there's no warning, every position and speed is known and not in doubt,
   and no log was kept from passing by its growth.
 

@@ -2,7 +2,7 @@
 import ./files { FileId, LogFile }
 import ./names { Rank, Series }
 
-// The evidence to go by alone. Otherwise names give the order, unless times disagree with it.
+// The evidence to go by alone. Otherwise names give the order, and times can put it in doubt.
 pub type Trust = names | times
 
 pub table Doubt | reason: Str {
@@ -29,10 +29,11 @@ pub fn order(logs: [LogFile], trust: Trust?) -> History {
   claim result.generations.all_distinct(each => each.file.id)
   claim every each in result.generations { logs.has(each.file) }
 
-  claim is_in_order(result.generations, trust)
-
   // Names win over times, unless times are trusted.
-  claim trust == :times or is_in_order(result.generations, :names)
+  claim is_in_order(result.generations, trust else :names)
+
+  // Times place the files that names don't, so those are in order too unless the two disagree.
+  claim if times_agree(result.generations) { is_in_order(result.generations, :times) }
 
   // Where names give the order, a file that's named otherwise is in doubt. So are two with data
   // whose names and times disagree, unless names are trusted.
@@ -53,19 +54,29 @@ pub fn order(logs: [LogFile], trust: Trust?) -> History {
   History { generations: order_by_names(unordered, checks_times: trust is none), series, trust }
 }
 
-// The live log comes last. Times order the others, unless names are trusted or have to break a tie.
-pub spec fn precedes(a: Generation, b: Generation, trust: Trust?) -> Bool {
+// The live log comes last, whichever evidence orders the others.
+pub spec fn precedes(a: Generation, b: Generation, evidence: Trust) -> Bool {
   if a.is_live or b.is_live { return not a.is_live }
-  if trust != :names and a.file.modified != b.file.modified {
-    return a.file.modified < b.file.modified
+  match evidence {
+    :names => a.rank is some(first) and b.rank is some(second) and first < second
+    :times => a.file.modified < b.file.modified
   }
-
-  trust != :times and a.rank is some(first) and b.rank is some(second) and first < second
 }
 
-pub spec fn is_in_order(generations: [Generation], trust: Trust?) -> Bool {
+pub spec fn is_in_order(generations: [Generation], evidence: Trust) -> Bool {
   every j in 0..generations.size {
-    every i in 0..j { not precedes(generations[j], generations[i], trust) }
+    every i in 0..j { not precedes(generations[j], generations[i], evidence) }
+  }
+}
+
+// No rotated log was written after one whose name puts it later, or in the same place.
+pub spec fn times_agree(generations: [Generation]) -> Bool {
+  every a in generations {
+    every b in generations {
+      if a.rank is some(first) and b.rank is some(second) and first <= second {
+        a.file.modified <= b.file.modified
+      }
+    }
   }
 }
 
@@ -185,7 +196,8 @@ fn times_can_place(file: LogFile, earlier: [Generation], trust: Trust?) -> Bool 
 fn order_by_names(generations: [Generation], checks_times: Bool) -> List<Generation> {
   proved require every each in generations { each.rank is none or not each.is_live }
   claim is_permutation(undoubted(result), undoubted(generations))
-  claim is_in_order(result, if checks_times { none } else { :names })
+  claim is_in_order(result, :names)
+  claim if times_agree(result) { is_in_order(result, :times) }
   claim doubts_strays(result) and (not checks_times or doubts_disputes(result))
 
   var rotated = sorted_by_rank(generations.filter(each => each.rank is not none))
@@ -196,17 +208,16 @@ fn order_by_names(generations: [Generation], checks_times: Bool) -> List<Generat
   if checks_times {
     doubt_disputes(edit rotated)
     prove doubts_disputes(rotated)
-    prove is_in_order(rotated, :names)
-    prove every each in rotated { each.rank is not none and not each.is_live }
-    rotated.sort_by(each => each.file.modified)  // Times win, since renaming doesn't change them.
-    prove is_in_order(rotated, none)
-    prove doubts_disputes(rotated)
   }
+
+  prove is_in_order(rotated, :names)
+  prove every each in rotated { each.rank is not none and not each.is_live }
+  prove if times_agree(rotated) { is_in_order(rotated, :times) }
 
   var strays = generations.filter(each => each.rank is none and not each.is_live)
   strays.sort_by(each => each.file.modified)
   doubt_all(edit strays, :other_name)
-  prove is_in_order(strays, none)
+  prove is_in_order(strays, :times)
 
   live = generations.filter(each => each.is_live)
   merged = merge_by_time(rotated, strays)
@@ -214,6 +225,8 @@ fn order_by_names(generations: [Generation], checks_times: Bool) -> List<Generat
   prove every each in live { each.rank is none }
   prove every each in merged { each.rank is none or rotated.has(each) }
   prove not checks_times or doubts_disputes(merged)
+  prove every each in rotated { (merged + live).has(each) }
+  prove if times_agree(merged + live) { times_agree(rotated) }
   merged + live
 }
 
@@ -262,25 +275,27 @@ fn merge_by_time(rotated: [Generation], strays: [Generation]) -> List<Generation
   proved require every each in strays { each.rank is none }
   claim is_permutation(result, rotated + strays)
   claim if is_in_order(rotated, :names) { is_in_order(result, :names) }
-  claim if is_in_order(rotated, none) and is_in_order(strays, none) { is_in_order(result, none) }
+  claim if is_in_order(rotated, :times) and is_in_order(strays, :times) {
+    is_in_order(result, :times)
+  }
 
   var ordered = List<Generation>(), placed = 0
   for at, each in rotated {
     invariant is_permutation(ordered, rotated[..at] + strays[..placed])
 
     // What's been placed is in order, and nothing that's left belongs before any of it.
-    invariant if is_in_order(rotated, none) and is_in_order(strays, none) {
-      is_in_order(ordered, none) and every done in ordered {
-        (every next in rotated[at..] { not precedes(next, done, none) })
-          and every next in strays[placed..] { not precedes(next, done, none) }
+    invariant if is_in_order(rotated, :times) and is_in_order(strays, :times) {
+      is_in_order(ordered, :times) and every done in ordered {
+        (every next in rotated[at..] { not precedes(next, done, :times) })
+          and every next in strays[placed..] { not precedes(next, done, :times) }
       }
     }
 
     while placed < strays.size and strays[placed].file.modified < each.file.modified {
-      invariant if is_in_order(rotated, none) and is_in_order(strays, none) {
-        is_in_order(ordered, none) and every done in ordered {
-          (every next in rotated[at..] { not precedes(next, done, none) })
-            and every next in strays[placed..] { not precedes(next, done, none) }
+      invariant if is_in_order(rotated, :times) and is_in_order(strays, :times) {
+        is_in_order(ordered, :times) and every done in ordered {
+          (every next in rotated[at..] { not precedes(next, done, :times) })
+            and every next in strays[placed..] { not precedes(next, done, :times) }
         }
       }
 
@@ -431,7 +446,8 @@ pub fn History.times_rotated(self, at: Size) -> Size {
 // `later_from` on come after it. One in between is its compressed copy.
 pub data Gap { earlier: Size, later_from: Size, is_sure: Bool }
 
-// The name that it had last may be several rotations old, so it's placed by its time.
+// The name that it had last may be several rotations old. That rules out the places after the logs
+// that are named as later ones, and its time chooses among the rest.
 pub fn History.gap_of(self, removed: LogFile) -> Gap {
   claim result.earlier <= result.later_from <= min(result.earlier + 1, @generations.size)
 
@@ -451,10 +467,17 @@ pub fn History.gap_of(self, removed: LogFile) -> Gap {
       }
   }
 
-  // With no copy, the gap is just after the last rotated log that has older data.
+  // With no copy, the gap is just after the last rotated log that has older data. If names put it
+  // before such a log, its place is in doubt.
   claim if result.earlier == result.later_from {
-    (every each in @generations[result.later_from..] { not has_older_data(each, removed) })
-      and (result.earlier == 0 or has_older_data(@generations[result.earlier - 1], removed))
+    (result.earlier == 0 or has_older_data(@generations[result.earlier - 1], removed))
+      and every at in result.later_from..@generations.size {
+        if has_older_data(@generations[at], removed) {
+          not result.is_sure
+            and classify(removed, @series).rank is some(own)
+            and @generations[..=at].any(each => each.rank is some(rank) and rank >= own)
+        }
+      }
   }
 
   // Its place is only sure if all that's before it is older, or empty.
@@ -464,16 +487,16 @@ pub fn History.gap_of(self, removed: LogFile) -> Gap {
     }
   }
 
-  if @generations.find_where(each => is_compressed_copy(each.file, removed)) is some(at) {
-    return Gap { earlier: at, later_from: at + 1, is_sure: @surely_follows(removed, at) }
+  named = classify(removed, @series)
+  end = @generations.find_where(each => is_named_later(each, named)) else @generations.size
+  if @generations[..end].find_where(each => is_compressed_copy(each.file, removed)) is some(at) {
+    return Gap { earlier: at, later_from: at + 1, is_sure: @surely_follows(named, at) }
   }
 
-  last_earlier = @generations.find_last_where(each => {
-    not each.is_live and each.file.size > 0 and each.file.modified < removed.modified
-  })
-
+  is_disputed = @generations[end..].any(each => is_written_before(each, removed))
+  last_earlier = @generations[..end].find_last_where(each => is_written_before(each, removed))
   earlier = if last_earlier is some(at) { at + 1 } else { 0 }
-  Gap { earlier, later_from: earlier, is_sure: @surely_follows(removed, earlier) }
+  Gap { earlier, later_from: earlier, is_sure: not is_disputed and @surely_follows(named, earlier) }
 }
 
 spec fn has_older_data(generation: Generation, removed: LogFile) -> Bool {
@@ -482,30 +505,39 @@ spec fn has_older_data(generation: Generation, removed: LogFile) -> Bool {
     and generation.file.modified < removed.modified
 }
 
+fn is_written_before(generation: Generation, removed: LogFile) -> Bool {
+  not generation.is_live
+    and generation.file.size > 0
+    and generation.file.modified < removed.modified
+}
+
+// Rotation only ever lowers a rank, so a removed log's last name still ranks above the earlier
+// logs. One with the same rank is its copy, or has taken its name since.
+fn is_named_later(generation: Generation, removed: Generation) -> Bool {
+  (some(rank), some(own)) = (generation.rank, removed.rank) else return false
+  rank > own or (rank == own and not is_compressed_copy(generation.file, removed.file))
+}
+
 // Compressors keep a file's time, though some only to the second.
 fn is_compressed_copy(file: LogFile, original: LogFile) -> Bool {
   names.is_compressed(file.name)
     and (file.modified == original.modified or file.modified == original.modified.round_down(1s))
 }
 
-// Whether names and times both put the removed log after the first `count` generations. Rotation
-// only ever lowers a rank, so an old name still ranks above theirs.
-fn History.surely_follows(self, removed: LogFile, count: Size) -> Bool {
-  named = classify(removed, @series)
+// Whether the removed file is named like a log, and times put it after the first `count`
+// generations.
+fn History.surely_follows(self, removed: Generation, count: Size) -> Bool {
+  file = removed.file
   may_be_log = if @series is not none {
-    named.rank is not none or named.is_live
+    removed.is_named()
   } else {
-    times_can_place(removed, @generations[..count], @trust)
+    times_can_place(file, @generations[..count], @trust)
       and (@trust == :times
-        or @generations.any(each => names.stem(each.file.name) == names.stem(removed.name)))
+        or @generations.any(each => names.stem(each.file.name) == names.stem(file.name)))
   }
 
-  if not may_be_log { return false }
-
-  @generations[..count].all(each => {
-    (each.file.size == 0 or each.file.modified < removed.modified)
-      and not (each.rank is some(rank) and named.rank is some(own) and rank >= own)
-  })
+  may_be_log
+    and @generations[..count].all(each => each.file.size == 0 or each.file.modified < file.modified)
 }
 
 spec fn undoubted(generations: [Generation]) -> [Generation] {

@@ -25,13 +25,13 @@ test "a late write to a rotated file doesn't make it the newest" {
 }
 
 test "an empty file casts no doubt on the one before it" {
-  expect summary([log("a.1", 1, 0, 61m), log("a.2", 2, 5, 60m)]) == "a.1:disputed a.2"
+  expect summary([log("a.1", 1, 0, 61m), log("a.2", 2, 5, 60m)]) == "a.2 a.1:disputed"
   expect summary([log("a.1", 1, 0, 60m), log("a.2", 2, 5, 60m)]) == "a.2 a.1"
 }
 
 test "names and times that disagree are in doubt until one is trusted" {
   logs = [log("a.4", 1, 5, 4h), log("a.3", 2, 5, 1m), log("a.2", 3, 5, 2h), log("a.1", 4, 5, 1h)]
-  expect summary(logs) == "a.4 a.2:disputed a.1:disputed a.3:disputed"
+  expect summary(logs) == "a.4 a.3:disputed a.2:disputed a.1:disputed"
   expect summary(logs, :names) == "a.4 a.3 a.2 a.1"
   expect summary(logs, :times) == "a.4 a.2 a.1 a.3"
 }
@@ -94,4 +94,8 @@ test "every file is listed once, and sure ones are in order of time" (
 
   sure = ordered.filter(each => each.doubt is none and each.file.size > 0 and not each.is_live)
   expect trust == :names or sure.map(each => each.file.modified).is_sorted()
+
+  // Without --trust, a series has the order that trusting names gives it.
+  by_names = order(folder.values(), :names).generations
+  expect trust is not none or ordered.map(each => each.file) == by_names.map(each => each.file)
 }

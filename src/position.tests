@@ -1,7 +1,8 @@
+import ./generations { Trust }
 import ./samples { four_logs, log, open_log, removed_log }
 
-fn summary(open_logs: [OpenLog], logs: [LogFile] = four_logs()) -> Text {
-  match locate(generations.order(logs, none), open_logs) {
+fn summary(open_logs: [OpenLog], logs: [LogFile] = four_logs(), trust: Trust? = none) -> Text {
+  match locate(generations.order(logs, trust), open_logs) {
     :known(place, backlog) => "{place.file.name} {backlog}"
     :unknown(why) => why.name
   }
@@ -31,9 +32,10 @@ test "with several logs open, the reader is at the earliest that it hasn't left"
   expect summary([open_log(2, 200), open_log(4, 1)]) == "a.2 34"
 }
 
-test "a reader in an empty generation that was renumbered has the same backlog" {
+test "a reader in an empty generation that was renumbered keeps its backlog if times are trusted" {
   logs = [log("a.0", 1, 0, 3h), log("a.9", 2, 1, 2h), log("a", 3, 0, 1h)]
-  expect summary([open_log(1, 0)], logs) == "a.0 1"
+  expect summary([open_log(1, 0)], logs, :times) == "a.0 1"
+  expect summary([open_log(1, 0)], logs) == "a.0 0"
 }
 
 test "a reader can finish a log that retention has removed" {
@@ -113,7 +115,9 @@ test "the backlog is the bytes after the reader's, whatever the files are called
   logs =
     List.filled_by(sizes.size, i => log(name_of(i, sizes.size), i, sizes[i], 1h * (sizes.size - i)))
 
-  history = generations.order(logs.sorted_by(file => file.name[..]), none)
+  // Names win unless times are trusted, so only then may logs swap their numbers.
+  trust: Trust? = if naming == :shuffled { :times } else { each(none, :times) }
+  history = generations.order(logs.sorted_by(file => file.name[..]), trust)
   unread = sizes.sum(size => Int(size)) - sizes[..at].sum(size => Int(size)) - offset
   expect locate(history, [open_log(at, offset)]) is :known(_, backlog) and backlog == unread
 }

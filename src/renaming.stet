@@ -1,6 +1,6 @@
 // Proves that renaming logs changes nobody's backlog. Nothing here is built into the program.
 import ./files { LogFile }
-import ./generations { Generation, History, Trust, order }
+import ./generations { Generation, History, Trust, order, times_agree }
 import ./position { OpenLog, has_left, locate }
 
 // A rotation adds one to each log's number, numbers the live log, and starts a new one. The logs
@@ -28,7 +28,8 @@ pub proof fn renumbering_changes_no_backlog(
   same_order_same_backlog(was, now, open_logs)
 }
 
-// Logs that were last written at different times can be given any names at all.
+// If times are trusted, logs that were last written at different times can be given any names at
+// all. Otherwise they can be given any that agree with those times.
 pub proof fn renaming_changes_no_backlog(
   before: [LogFile],
   after: [LogFile],
@@ -38,7 +39,7 @@ pub proof fn renaming_changes_no_backlog(
   spec was = order(before, trust)
   spec now = order(after, trust)
 
-  require trust != :names
+  require trust == :times or (times_agree(was.generations) and times_agree(now.generations))
   require are_same_logs(was.generations, now.generations) and are_in(was, open_logs)
   require was.generations.all_distinct(each => each.file.modified)
   require is_live_newest(was.generations) and is_live_newest(now.generations)
