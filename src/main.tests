@@ -455,6 +455,43 @@ test "touching a large log doesn't hide a warning about the next" with scenarios
   })
 }
 
+// a.3 had 11,000,000 bytes before it was compressed.
+fn with_compressed_log(scene: fn()) {
+  sim.set_max_delay(0ms)
+  with_large_logs(4, () => {
+    rename("logs/a.3", "logs/a.3.gz")
+    write_log("a.3.gz", 11_000, 150m)
+    scene()
+  })
+}
+
+test "a reader that has a compressed log ahead isn't said to be in time" with scenarios {
+  with_compressed_log(() => {
+    start_reader(11, "a.4", 0)
+    result = run_during("logs 11 {each("--keep 4", "--max-age 9h")}", () => seek(11, 5000))
+    expect result.stdout.ends_with(
+      " size.\nRetention couldn't be checked for 11, since a compressed generation is ahead of it.\n"
+    )
+    expect result.exit_code == 3
+  })
+}
+
+test "a compressed log changes nothing for a reader that's warned, past it or unchecked"
+    with scenarios {
+  with_compressed_log(() => {
+    (name, offset, schedule, line, exit_code) = each(
+      ("a.4", 10, "--keep 4", "WARNING: 11 is set to miss 4 generations. a.3.gz goes in 90 min", 1),
+      ("a.2", 5010, "--keep 4", "At these speeds, every reader reaches", 0),
+      ("a.4", 0, "--keep 4", "Retention couldn't be checked for 11.", 3),
+      ("a.4", 5010, "", "Retention wasn't checked.", 0),
+    )
+    start_reader(11, name, 10)
+    result = run_during("logs 11 {schedule}", () => seek(11, offset))
+    expect (result.stdout.lines().last() else "").starts_with(line)
+    expect result.exit_code == exit_code
+  })
+}
+
 test "a reader whose speed is unknown isn't said to be safe from retention" with scenarios {
   with_machine(() => {
     start_reader(11, "a.3", 500)
