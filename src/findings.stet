@@ -1,6 +1,7 @@
 // Draws the conclusions that the report prints, from two looks.
 import ./generations { Generation, History }
 import ./look { Look, Reader }
+import ./names
 import ./pace { Speed }
 import ./passed
 import ./position { Unknown }
@@ -173,6 +174,13 @@ pub spec fn will_miss(
       backlog - retention.bytes_in(history.generations[at..]),
       retention.micros_allowed(schedule, history, now, at),
     )
+}
+
+pub spec fn has_compressed_ahead(progress: Progress, generations: [Generation]) -> Bool {
+  :known(place, _) = progress.reader.position else return false
+  any at, each in generations {
+    at >= place.later_from and names.is_compressed(each.file.name)
+  }
 }
 
 pub spec fn is_warned(progress: Progress) -> Bool {

@@ -121,6 +121,13 @@ fn run(options: Options) -> u8 {
     }
   }
 
+  // Nor does it exit with 0 then, if any reader has a compressed generation ahead of it.
+  claim if succeeds and result == 0 and (options.keep is not none or options.max_age is not none) {
+    every findings.of(_, _, _, _) returned found {
+      every each in found.readers { not findings.has_compressed_ahead(each, found.generations) }
+    }
+  }
+
   log_folder = options.folder.path()
   pids = Set.of(options.pids).keys()
   first = look.take_look(log_folder, options.pattern, options.trust, pids)

@@ -492,6 +492,42 @@ test "a compressed log changes nothing for a reader that's warned, past it or un
   })
 }
 
+type Suffix = gz | xz | zst
+
+// A reader that moves is quick enough for any log. One that doesn't is warned, unless it's in the
+// live log.
+test "the all-clear is only given if no reader has a compressed log ahead" (
+  suffixes: [Suffix?; 3],
+  readers: [(Few, Bool); 2],
+) with scenarios {
+  scenarios.run(main, autostart: false, () => {
+    var logs: List<Text> = ["a"]
+    for at, suffix in suffixes {
+      logs.push(if suffix is some(kind) { "a.{at + 1}.{kind.name}" } else { "a.{at + 1}" })
+    }
+
+    for number, name in logs { write_log(name, 100, 1h * number) }
+    for at, (chosen, _) in readers { start_reader(11 + at, logs[chosen % 4], 0) }
+    result = run_during("logs 11 12 --keep 9", () => {
+      for at, (_, moves) in readers { seek(11 + at, 50 * Int(moves)) }
+    })
+
+    var is_any_warned = false, is_any_unchecked = false
+    for at, (chosen, moves) in readers {
+      number = chosen % 4
+      is_warned = number > 0 and not moves
+      is_unchecked = moves and suffixes[..max(number - 1, 0)].any(suffix => suffix is not none)
+      expect result.stdout.contains("WARNING: {11 + at} ") == is_warned
+      expect result.stdout.contains("for {11 + at}, since a compressed generation") == is_unchecked
+      is_any_warned = is_any_warned or is_warned
+      is_any_unchecked = is_any_unchecked or is_unchecked
+    }
+
+    expect result.exit_code == if is_any_warned { 1 } else if is_any_unchecked { 3 } else { 0 }
+    expect result.stdout.contains("every reader reaches") == (result.exit_code == 0)
+  })
+}
+
 test "a reader whose speed is unknown isn't said to be safe from retention" with scenarios {
   with_machine(() => {
     start_reader(11, "a.3", 500)

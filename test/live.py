@@ -4,7 +4,7 @@ import os
 import sys
 import threading
 import time
-from contextlib import ExitStack
+from contextlib import ExitStack, contextmanager
 
 sys.dont_write_bytecode = True
 from rig import HOUR, Report, at, four_logs, holding, write_log
@@ -12,27 +12,38 @@ from rig import HOUR, Report, at, four_logs, holding, write_log
 GIB = 1 << 30
 
 
+@contextmanager
+def repeating(step):
+    """Calls `step` about a hundred times a second, in the background."""
+    stop = threading.Event()
+
+    def work():
+        while not stop.wait(0.01):
+            step()
+
+    worker = threading.Thread(target=work)
+    worker.start()
+    try:
+        yield
+    finally:
+        stop.set()
+        worker.join()
+
+
 def only_the_quick_reader_escapes_retention():
     four_logs("logs")
     write_log("logs/a.3", GIB, 2.5 * HOUR)
-    stop = threading.Event()
 
-    def work(quick, slow, live):
-        while not stop.wait(0.01):
-            os.read(quick.descriptors[0], 1 << 18)
-            os.read(slow.descriptors[0], 1)
-            live.write(b"x" * 100)
+    def work():
+        os.read(quick.descriptors[0], 1 << 18)
+        os.read(slow.descriptors[0], 1)
+        live.write(b"x" * 100)
 
     with ExitStack() as stack:
         quick, slow, stalled = (stack.enter_context(holding(at("logs/a.3", 0))) for _ in range(3))
         live = stack.enter_context(open("logs/a", "ab", buffering=0))
-        worker = threading.Thread(target=work, args=(quick, slow, live))
-        worker.start()
-        try:
+        with repeating(work):
             report = Report("logs", [quick, slow, stalled], "--keep", "3", interval="2s")
-        finally:
-            stop.set()
-            worker.join()
 
     trends = [report.row(reader).split()[4] for reader in (quick, slow, stalled)]
     assert trends == ["gaining", "losing", "not"], report.text
@@ -40,22 +51,25 @@ def only_the_quick_reader_escapes_retention():
     assert warned == [slow.pid, stalled.pid] and report.exit_code == 1, report.text
 
 
+def a_removed_compressed_log_is_ahead_of_a_reader_that_holds_it():
+    four_logs("held")
+    write_log("held/a.5", GIB, 4.5 * HOUR)
+    write_log("held/a.4.gz", 50, 3.5 * HOUR)
+    with holding(at("held/a.5", 0), at("held/a.4.gz", 0)) as reader:
+        os.remove("held/a.5")
+        os.remove("held/a.4.gz")
+        with repeating(lambda: os.read(reader.descriptors[0], 1 << 16)):
+            report = Report("held", [reader], "--keep", "9999", interval="2s")
+
+    assert report.text.endswith(", since a compressed generation is ahead of it.\n"), report.text
+    assert report.exit_code == 3
+
+
 def a_log_whose_writer_never_reopened_is_not_passed():
     four_logs("unreopened")
-    stop = threading.Event()
-
-    def write(rotated):
-        while not stop.wait(0.01):
-            rotated.write(b"x" * 28)
-
     with holding(at("unreopened/a", 4)) as reader, open("unreopened/a.1", "ab", buffering=0) as log:
-        writer = threading.Thread(target=write, args=(log,))
-        writer.start()
-        try:
+        with repeating(lambda: log.write(b"x" * 28)):
             report = Report("unreopened", [reader], interval="2s")
-        finally:
-            stop.set()
-            writer.join()
 
     assert report.passed() == ["a.3", "a.2"] and report.exit_code == 3, report.text
     assert "Z  still being written\n" in report.text, report.text
@@ -78,5 +92,6 @@ def a_year_of_logs_and_many_readers():
 
 
 only_the_quick_reader_escapes_retention()
+a_removed_compressed_log_is_ahead_of_a_reader_that_holds_it()
 a_log_whose_writer_never_reopened_is_not_passed()
 a_year_of_logs_and_many_readers()
