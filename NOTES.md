@@ -21,9 +21,6 @@
   to win, and `a.log.1` isn't passed.
 - Should a reader that's stuck in the live log get a warning? It gets none until the next rotation
   puts a generation ahead of it, so the exit code is 0, though its row says that it read nothing.
-- Should a compressed generation count at its original size? It counts at its size on disk, and the
-  report says so. A backlog that includes one is then too small for a reader that unpacks it first,
-  and a retention warning can be missed, with exit code 0. Should that exit with 3?
 - Is a reader "seen beyond" a log while it also has an unfinished file open whose place is in doubt?
   That file may be an older generation, so the safer answer is taken: nothing is passed. An importer
   that keeps a state file open in the log folder then needs `--match`.
@@ -42,6 +39,7 @@
 5. If retention will remove a log before a reader gets there at its present speed, I'm warned.
 6. Measuring changes no log and disturbs no reader.
 7. A log that was seen growing after its rotation is never listed as passed.
+8. I'm never told that every reader will be in time while one has a compressed log ahead of it.
 
 ## Other rules
 ### Order
@@ -93,6 +91,10 @@
 - A reader is gaining if it read something and its backlog shrank between the looks.
 - Its speed is unknown if it moved backward, or if a log ahead of it was removed, compressed or cut
   short meanwhile. Retention then isn't checked for it, and the report says so.
+- A compressed generation counts at its size on disk, in backlogs and in warnings. If a reader has no
+  warning, and its backlog counts one that's later than its current file, the report says that
+  retention couldn't be checked for it, and why. That includes an empty one, one in doubt, and a
+  removed one that it has open, but not its own file's copy.
 - The next rotation is taken to be one period after the last write to the newest rotated log. In a
   series, names say which that is. If no file has the live name, the newest is taken to be live.
 - Every later file counts toward `--keep`, even one in doubt, so strays make a forecast too early.

@@ -43,9 +43,12 @@ It looks twice, five seconds apart, and prints:
 With `--trust times`, any file in the folder can pass for a log, so use `--match` to leave out lock
 files and the like.
 
-It exits with 1 for a retention warning, or else with 3 if a reader's position or speed is unknown
-or in doubt or a rotated log is still being written, or else with 0. It exits with 2 if it couldn't
-measure at all.
+It exits with 1 for a retention warning, or else with 3 if any of these is so, or else with 0. It
+exits with 2 if it couldn't measure at all.
+- A reader's position or speed is unknown or in doubt.
+- A rotated log that would be passed is still being written.
+- `--keep` or `--max-age` is given, and a reader has a compressed generation ahead of it. That counts
+  at its size on disk, so the reader may need longer than it seems to.
 
 An offset says what a process has asked the kernel for, and not what it has finished importing. A
 reader that uses `pread` or `mmap` never moves its offset, so it seems to be stuck at the start of
@@ -99,7 +102,9 @@ and dates that were read from the names. They cover the runs that get as far as 
   order, they say which log that is.
 - If a reader's position and speed are known, and it won't reach a later generation that isn't empty
   in that time, the report has a warning that names the reader, and the exit code is 1. That goes by
-  the order above and by sizes on disk, so a compressed log can hide a risk.
+  the order above and by sizes on disk.
+- With `--keep` or `--max-age`, the exit code isn't 0 and the all-clear isn't among the retention
+  lines if a reader's backlog counts a later log whose name says that it's compressed.
 - The exit code is 0 only if there's no warning, every position and speed is known and not in doubt,
   and no log was kept from passing by its growth.
 

@@ -7,8 +7,12 @@ import ./passed
 import ./position { Unknown }
 import ./retention { Risk, Schedule }
 
-// `risks` is none if there's no schedule, position or speed to forecast from.
-pub data Progress { reader: Reader, speed: Speed, risks: List<Risk>? }
+pub data Progress {
+  reader: Reader,
+  speed: Speed,
+  risks: List<Risk>?,          // none if there's no schedule, position or speed to forecast from
+  is_behind_compressed: Bool,  // it may have more to read than its backlog says
+}
 
 pub data Findings {
   generations: List<Generation>,
@@ -96,12 +100,22 @@ pub fn of(first: Look, second: Look, schedule: Schedule, now: Moment) -> Finding
     }
   }
 
+  // It's noted whenever a compressed generation may hide one.
+  claim every each in result.readers {
+    each.is_behind_compressed == has_compressed_ahead(each, result.generations)
+  }
+
   generations = second.history.generations
   time_left = schedule.time_left(second.history, now)
   readers = List.filled_by(second.readers.size, at => {
     reader = unless_replaced(first.readers[at], second.readers[at])
     speed = pace.measure(first.history, first.readers[at], second.history, reader)
-    Progress { reader, speed, risks: forecast(generations, time_left, reader, speed) }
+    Progress {
+      reader,
+      speed,
+      risks: forecast(generations, time_left, reader, speed),
+      is_behind_compressed: is_behind_compressed(generations, reader),
+    }
   })
 
   is_left = passed.find(generations, readers.map(each => each.reader.position))
@@ -178,7 +192,7 @@ pub spec fn will_miss(
 
 pub spec fn has_compressed_ahead(progress: Progress, generations: [Generation]) -> Bool {
   :known(place, _) = progress.reader.position else return false
-  any at, each in generations {
+  place.holds_compressed or any at, each in generations {
     at >= place.later_from and names.is_compressed(each.file.name)
   }
 }
@@ -191,9 +205,12 @@ spec fn is_measured(progress: Progress) -> Bool {
   progress.reader.position is :known(place, _) and place.is_sure and progress.speed is :measured(_)
 }
 
-// Nobody knows where a log that's still being written will end.
+// Nobody knows where a log that's still being written will end, or how long a compressed one takes
+// to read.
 pub spec fn is_all_known(found: Findings) -> Bool {
-  found.readers.all(each => is_measured(each)) and not found.is_still_written.has(true)
+  found.readers.all(each => is_measured(each))
+    and not found.is_still_written.has(true)
+    and not (found.has_schedule and found.readers.any(each => each.is_behind_compressed))
 }
 
 fn forecast(
@@ -205,6 +222,12 @@ fn forecast(
   :known(place, backlog) = reader.position else return none
   :measured(pace) = speed else return none
   retention.risks(generations, try time_left, place.later_from, backlog, pace)
+}
+
+fn is_behind_compressed(generations: [Generation], reader: Reader) -> Bool {
+  :known(place, _) = reader.position else return false
+  place.holds_compressed
+    or generations[place.later_from..].any(each => names.is_compressed(each.file.name))
 }
 
 // A process that took a reader's number between the looks says nothing about that reader.
@@ -224,7 +247,9 @@ pub fn Findings.is_anything_unknown(self) -> Bool {
 
   @is_still_written.has(true) or @readers.any(each => {
     :known(place, _) = each.reader.position else return true
-    not place.is_sure or each.speed is :unmeasured(_)
+    not place.is_sure
+      or each.speed is :unmeasured(_)
+      or (@has_schedule and each.is_behind_compressed)
   })
 }
 

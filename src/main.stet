@@ -90,8 +90,8 @@ fn run(options: Options) -> u8 {
       and last Clock.now returned now
   }
 
-  // It prints the report of those findings, and exits with 1 for a warning, or else with 3 if a
-  // position or a speed is unknown or in doubt or a log is still being written, or else with 0.
+  // It prints the report of those findings, and exits with 1 for a warning, or else with 3 if
+  // anything is unknown or in doubt, or else with 0.
   claim findings.of.calls.size <= 1
   claim if succeeds {
     last findings.of returned found

@@ -1,6 +1,7 @@
 // Works out where a reader is among the generations, and how much it has left to read.
 import ./files { ByteCount, FileId, LogFile }
 import ./generations { Gap, Generation, History }
+import ./names
 
 // A descriptor that a reader has open for reading. If the log has been removed from the folder,
 // `removed` describes it, under its last name.
@@ -15,6 +16,7 @@ pub data Place {
   later_from: Size,
   is_sure: Bool,
   is_removed: Bool = false,
+  holds_compressed: Bool = false,  // the backlog counts a later log that's removed and compressed
 }
 
 pub table Unknown | reason: Str {
@@ -60,6 +62,11 @@ pub fn locate(history: History, open_logs: [OpenLog]) -> Position {
   claim if result is :known(place, backlog) {
     open_logs.any(open => place_of(history, open) is some(own) and is_same_spot(own, place))
       and backlog == bytes_left(history.generations, place, places_of(history, open_logs))
+  }
+
+  // It's noted if one of those is compressed, since the generations don't show that.
+  claim if result is :known(place, _) {
+    place.holds_compressed == has_later_compressed(place, places_of(history, open_logs))
   }
 
   // No descriptor is overlooked.
@@ -155,7 +162,15 @@ spec fn is_in_folder(generations: [Generation], place: Place) -> Bool {
   place.later_from == place.earlier + 1 and generations.get(place.earlier)?.file == place.file
 }
 
-spec fn is_same_spot(a: Place, b: Place) -> Bool { Place { ..a, is_sure: b.is_sure } == b }
+spec fn is_same_spot(a: Place, b: Place) -> Bool {
+  Place { ..a, is_sure: b.is_sure, holds_compressed: b.holds_compressed } == b
+}
+
+spec fn has_later_compressed(current: Place, open: [Place]) -> Bool {
+  any other in open {
+    is_later_removed(other, current) and names.is_compressed(other.file.name)
+  }
+}
 
 // The rest of the current file, every later generation, and once each, the later removed logs.
 spec fn bytes_left(generations: [Generation], current: Place, open: [Place]) -> Int {
@@ -234,6 +249,7 @@ fn position_among(generations: [Generation], places: [Place]) -> Position {
     places.any(own => is_same_spot(own, place) and (own.is_sure or not place.is_sure))
       and place.offset <= place.file.size
       and backlog == bytes_left(generations, place, places)
+      and place.holds_compressed == has_later_compressed(place, places)
   }
 
   // A reader is never put beyond a log that it has open and hasn't finished.
@@ -261,7 +277,9 @@ fn position_among(generations: [Generation], places: [Place]) -> Position {
 
   // An unfinished log whose place is in doubt may really be the earliest.
   is_sure = place.is_sure and places.all(other => other.is_sure or other.offset == other.file.size)
-  current = Place { ..place, is_sure }
+  holds_compressed =
+    places.any(other => other.is_removed_after(place) and names.is_compressed(other.file.name))
+  current = Place { ..place, is_sure, holds_compressed }
   :known(current, backlog_from(generations, current) + removed_bytes_after(current, places))
 }
 
@@ -289,12 +307,14 @@ fn removed_bytes_after(place: Place, places: [Place]) -> Int {
         == places[..at].any(done => done.file.id == id and is_later_removed(done, place))
     }
 
-    if not other.is_removed or other.earlier != other.later_from { continue }
-    if other.file.id == place.file.id or other.is_before(place) { continue }
-    if counted.add(other.file.id) { bytes += other.file.size }
+    if other.is_removed_after(place) and counted.add(other.file.id) { bytes += other.file.size }
   }
 
   bytes
+}
+
+fn Place.is_removed_after(self, place: Place) -> Bool {
+  @is_removed and @earlier == @later_from and @file.id != place.file.id and not @is_before(place)
 }
 
 fn Place.file_order(self) -> (Int, Int, Int) { (@earlier, @later_from, @file.modified.micros()) }

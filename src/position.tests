@@ -71,6 +71,14 @@ test "a removed log's compressed copy is neither before it nor after it" {
     is some(Place { earlier: 1, is_sure: true, .. })
 }
 
+test "a removed log that's compressed is only noted if it's later than the reader's" {
+  history = generations.order(four_logs(), none)
+  packed = removed_log(log("a.5.gz", 8, 50, 270m), 0)
+  earlier = removed_log(log("a.6", 9, 50, 330m), 0)
+  expect locate(history, [earlier, packed]) is :known(Place { holds_compressed: true, .. }, _)
+  expect locate(history, [packed]) is :known(Place { holds_compressed: false, .. }, _)
+}
+
 test "a removed file is placed for sure only if its name and its time agree" {
   history = generations.order(four_logs(), none)
   expect history.gap_of(log("a.1", 8, 9, 1h)) == Gap { earlier: 2, later_from: 2, is_sure: true }

@@ -7,6 +7,8 @@ import ./names
 import ./pace { Pace, Speed }
 import ./position { Place }
 
+const all_clear = "At these speeds, every reader reaches these generations before retention does."
+
 pub fn text(findings: Findings) -> Text {
   // Each reader that has a generation at risk is named in a warning.
   claim every each in findings.readers {
@@ -18,6 +20,10 @@ pub fn text(findings: Findings) -> Text {
 
 spec fn needs_warning(found: Findings, progress: Progress) -> Bool {
   found.has_schedule and progress.speed is :measured(_) and is_warned(progress)
+}
+
+spec fn is_in_time(progress: Progress) -> Bool {
+  progress.risks is some(risks) and risks.is_empty() and not progress.is_behind_compressed
 }
 
 pub spec fn warning_for(pid: Int) -> [u8] { "WARNING: {pid} is set to miss ".bytes }
@@ -132,16 +138,17 @@ fn retention_lines(findings: Findings) -> List<Text> {
     }
   }
 
+  // The all-clear is only given if every reader has a forecast that it can rely on.
+  claim if result.has(all_clear) {
+    every each in findings.readers { is_in_time(each) }
+  }
+
   if not findings.has_schedule {
     return ["Retention wasn't checked. Give --keep or --max-age."]
   }
 
   lines = findings.readers.filter_map(each => retention_line(findings, each))
-  if lines.is_empty() {
-    return ["At these speeds, every reader reaches these generations before retention does."]
-  }
-
-  lines
+  if lines.is_empty() { [all_clear] } else { lines }
 }
 
 fn retention_line(findings: Findings, progress: Progress) -> Text? {
@@ -149,9 +156,15 @@ fn retention_line(findings: Findings, progress: Progress) -> Text? {
     result is some(line) and line.starts_with(warning_for(progress.reader.pid))
   }
 
+  claim if result is some(line) { line != all_clear } else { is_in_time(progress) }
+
   pid = progress.reader.pid
   (some(risks), :measured(pace)) =
     (progress.risks, progress.speed) else return "Retention couldn't be checked for {pid}."
+
+  if risks.is_empty() and progress.is_behind_compressed {
+    return "Retention couldn't be checked for {pid}, since a compressed generation is ahead of it."
+  }
 
   first = try risks.first()
   count = risks.size.with_noun("generation", "generations")
