@@ -320,6 +320,30 @@ test "a reader with only its lock file open hasn't passed a log that has no seri
   })
 }
 
+test "--trust times is refused without --match, before anything is measured" with scenarios {
+  with_machine(() => {
+    write_log("importer.lock", 5, 0s)
+    start_reader(11, "importer.lock", 5)
+    began = Clock.now()
+    result =
+      run_command("{each("--interval 1ms", "--interval 1h --keep 24")} --trust times logs 11")
+    expect result.exit_code == 2 and result.stdout == "" and result.stderr.contains("--match")
+    expect Clock.now() - began < 1h
+
+    matched = run_command("--trust times --match a* logs 11")
+    expect matched.stdout.count("  passed\n") == 0 and matched.exit_code == 3
+  })
+}
+
+test "any pattern will do for --trust times, and --trust names needs none" with scenarios {
+  scenarios.run(main, autostart: false, () => {
+    write_log(".keep", 0, 0s)
+    expect run_command(
+      "--interval 1ms {each("--trust times --match *", "--trust names")} logs 4194304"
+    ) == CommandResult { exit_code: 2, stderr: "behind: found no logs in logs\n" }
+  })
+}
+
 test "a late write to a.1.log doesn't make a.log passed" with scenarios {
   scenarios.run(main, autostart: false, () => {
     write_log("a.log", 30, 1m)
