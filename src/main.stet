@@ -22,7 +22,7 @@ data Options {
   keep: Keep?,              // retention keeps this many rotated generations, besides the live one
   max_age: Span?,           // retention removes a generation this long after its last write
   rotate_every: Span = 1h,  // the time from one rotation to the next
-  pattern: Text = "*",      // which names are generations, with * and ?
+  pattern: Text?,           // which names are generations, with * and ?, if not all of them
   trust: Trust?,            // order the generations by their names alone, or their times alone
 }
 
@@ -49,10 +49,15 @@ fn run(options: Options) -> u8 {
   // The findings come from two looks, at the folder and the processes that were named.
   claim before look.take_look(log_folder, pattern, trust, pids) {
     log_folder == options.folder.path()
-      and pattern == options.pattern
+      and pattern == (options.pattern else "*")
       and trust == options.trust
       and (every pid in options.pids { pids.has(pid) })
       and every pid in pids { options.pids.has(pid) }
+  }
+
+  // Times alone would make a log of any file, so they only order files that the user picked.
+  claim before look.take_look(_, pattern, trust, _) {
+    trust != :times or (options.pattern is some(chosen) and chosen == pattern)
   }
 
   claim before findings.of(first, second, _, _) {
@@ -129,10 +134,11 @@ fn run(options: Options) -> u8 {
   }
 
   log_folder = options.folder.path()
+  pattern = options.pattern else "*"
   pids = Set.of(options.pids).keys()
-  first = look.take_look(log_folder, options.pattern, options.trust, pids)
+  first = look.take_look(log_folder, pattern, options.trust, pids)
   if tasks.sleep(options.interval) is not :woke { panic("nothing cancels main or limits its time") }
-  second = look.take_look(log_folder, options.pattern, options.trust, pids)
+  second = look.take_look(log_folder, pattern, options.trust, pids)
 
   schedule = Schedule { period: options.rotate_every, keep: options.keep, max_age: options.max_age }
   found = findings.of(first, second, schedule, Clock.now())
