@@ -7,9 +7,6 @@
   under Order are a guess at the usual schemes. Separate logs whose names differ only in numbers,
   such as `truck17.log` and `truck18.log`, are taken for generations of one. Should times alone ever
   be believed without `--trust times`?
-- Should `--trust times` keep a file that's named otherwise in doubt? It doesn't, so that a renamed
-  log can be passed. But then a reader with only its lock file open passes every older log, unless
-  `--match` leaves that file out.
 - Do the importers read old logs in a way that can't be seen? One that follows the live log counts as
   beyond the others, even if it's in one of them through a child process, a mapping with no
   descriptor, or a descriptor that also appends. So does one whose old log has been given an unrelated
@@ -51,6 +48,8 @@
   times of last write disagree are in doubt, unless names are trusted.
 - A file that's named otherwise is placed by its time, and its place is in doubt.
 - With no such series, or with `--trust times`, times give the order. Ties and empty files are in doubt.
+- `--trust times` is refused without `--match`, before anything is measured. Any pattern will do, even
+  `*`, and a file that fits it isn't doubted for its name.
 - With no such series and no `--trust times`, every file is in doubt unless those with data look like
   one log's: their names differ only in numbers, and only the newest may have none. `--trust names`
   can't order them, so it leaves them in doubt too.

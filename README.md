@@ -38,10 +38,11 @@ It looks twice, five seconds apart, and prints:
 | `--max-age 48h` | Retention removes a generation this long after its last write |
 | `--rotate-every 30m` | How often the log rotates, if that isn't hourly |
 | `--match 'positions*'` | Which names are generations, if the folder has other files too |
-| `--trust names`, `--trust times` | Which to order the generations by, if the two disagree or the names give no order |
+| `--trust names`, `--trust times` | Which to believe, if the two disagree or the names give no order |
 
-With `--trust times`, any file in the folder can pass for a log, so use `--match` to leave out lock
-files and the like.
+Names give the order, and logs whose times disagree with it are in doubt. If logs have swapped names,
+use `--trust times`. Any file can then pass for a log, so it's refused without `--match`. Give a
+pattern that leaves out lock files and the like.
 
 It exits with 1 for a retention warning, or else with 3 if any of these is so, or else with 0. It
 exits with 2 if it couldn't measure at all.
@@ -71,6 +72,7 @@ and dates that were read from the names. They cover the runs that get as far as 
   and whose names and times disagree, unless names are trusted.
 - Where names give no order, two files with data are only both free of doubt if their names are alike
   and the older one's has a number, or if times are trusted.
+- Nothing is measured with `--trust times` unless `--match` was given.
 
 **Backlogs**
 - A reader's backlog is the rest of its current file plus every later generation. A file in the

@@ -23,8 +23,10 @@ data Options {
   max_age: Span?,           // retention removes a generation this long after its last write
   rotate_every: Span = 1h,  // the time from one rotation to the next
   pattern: Text?,           // which names are generations, with * and ?, if not all of them
-  trust: Trust?,            // order the generations by their names alone, or their times alone
+  trust: Trust?,            // order the generations by names alone, or with --match by times alone
 }
+  where trust != :times or pattern is not none,
+    "--trust times needs --match, or any file in the folder could pass for a log"
 
 Options is cli.Cli {
   folder as "FOLDER"

@@ -306,7 +306,7 @@ test "--trust settles an order that's in doubt" with scenarios {
     expect line_of(doubted, "a.3").ends_with("Z place in doubt: names and times disagree")
     expect line_of(doubted, "Nothing").ends_with("11 is in a file whose place is in doubt.")
     expect line_of(run_command("logs 11 --trust names"), "a.3").ends_with("Z passed")
-    expect line_of(run_command("logs 11 --trust times"), "a.3").ends_with("Z")
+    expect line_of(run_command("logs 11 --trust times --match a*"), "a.3").ends_with("Z")
   })
 }
 
