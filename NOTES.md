@@ -1,30 +1,13 @@
 # Notes
 
 ## Open questions
-- The spec doesn't say where the retention schedule comes from. It's given by `--keep`, `--max-age`
-  and `--rotate-every`. With neither limit, the report says that retention wasn't checked.
-- The spec doesn't say how generations are named, or whether the folder has other files. The rules
-  under Order are a guess at the usual schemes. Separate logs whose names differ only in numbers,
-  such as `truck17.log` and `truck18.log`, are taken for generations of one. Should times alone ever
-  be believed without `--trust times`?
-- Do the importers read old logs in a way that can't be seen? One that follows the live log counts as
-  beyond the others, even if it's in one of them through a child process, a mapping with no
-  descriptor, or a descriptor that also appends. So does one whose old log has been given an unrelated
-  name that's hidden, outside `--match` or in another folder. The alternative is to pass less.
-- Is the log rotated by copying and truncating? Once the live log grows past a reader's old offset,
-  the copy is listed as passed, even if the reader never finished it. Nothing in a look shows that.
 - Is the newest log exempt from `still being written` even if it has already been rotated? The first
   look may find `a.log.1` and no `a.log`. If `a.log.1` then grows and `a.log` appears, rule 7 is taken
   to win, and `a.log.1` isn't passed.
-- Should a reader that's stuck in the live log get a warning? It gets none until the next rotation
-  puts a generation ahead of it, so the exit code is 0, though its row says that it read nothing.
-- Is a reader "seen beyond" a log while it also has an unfinished file open whose place is in doubt?
-  That file may be an older generation, so the safer answer is taken: nothing is passed. An importer
-  that keeps a state file open in the log folder then needs `--match`.
 - How far should rule 2 go for a log that's been removed while a reader has it open? Its name stops
   changing, so it can't always say where the log belongs. The rule holds when retention removes the
-  oldest log. It can fail if times are wrong too, and the log was removed from the middle of the
-  series, or the reader has several removed logs open.
+  oldest log. With wrong times, it can fail if the log was removed from the middle of the series, if
+  the reader has several removed logs open, or if a compressed log with the same time takes its number.
 
 ## Rules that must always hold
 1. A reader's backlog is the rest of its current file plus every later generation.
@@ -46,13 +29,14 @@
   `a-2027-01-07.log` count forward. The largest such series is the log, and its plain name comes last.
 - In a series, names give the order, and backlogs and forecasts follow it. Files whose names and
   times of last write disagree are in doubt, unless names are trusted.
-- A file that's named otherwise is placed by its time, and its place is in doubt.
+- A file that's named otherwise is placed by its time, and its place is in doubt. The live log comes
+  after it until that's rotated, and may then come before it.
 - With no such series, or with `--trust times`, times give the order. Ties and empty files are in doubt.
 - `--trust times` is refused without `--match`, before anything is measured. Any pattern will do, even
   `*`, and a file that fits it isn't doubted for its name.
 - With no such series and no `--trust times`, every file is in doubt unless those with data look like
   one log's: their names differ only in numbers, and only the newest may have none. `--trust names`
-  can't order them, so it leaves them in doubt too.
+  can't order them, so it leaves them in doubt too. Separate logs with such names are taken for one.
 - A file in doubt counts in backlogs, but is never passed. While a reader is in one, or has one open
   that it hasn't finished, nothing is passed.
 
@@ -74,7 +58,10 @@
   them if it fits `--match`, has a number, and differs from a log's name only in numbers.
 - A `.nfs…` file in the folder is a removed log to a reader that has it open. Its place is in doubt
   unless times are trusted.
-- Only the named process is looked at, and not its children. A number that's given twice counts once.
+- Only the named process's descriptors are looked at, and not its children or its mappings. A number
+  that's given twice counts once. The name of a removed file is found by running `readlink`.
+- A file with an unrelated name isn't a log if it's hidden, outside `--match` or in another folder.
+- A rotation by copying and truncating isn't detected once the log has grown past a reader's offset.
 - The report describes the second look. A look is retried for about half a second if names change
   during it, and then the command fails.
 
@@ -83,10 +70,13 @@
   second, is `still being written`. It isn't counted as passed. Backlogs and the others are unaffected.
 - So is the newest, if it had a rotated name at the first look and a log has the live name at the
   second.
+- A log that doesn't grow between the looks is taken to be finished.
 - The looks are compared by device and inode, so a new log that's given a removed one's inode between
   them can get that status needlessly.
 
 ### Speeds and retention
+- The retention schedule is given by `--keep`, `--max-age` and `--rotate-every`. With neither limit,
+  the report says that retention wasn't checked.
 - A reader is gaining if it read something and its backlog shrank between the looks.
 - Its speed is unknown if it moved backward, or if a log ahead of it was removed, compressed or cut
   short meanwhile. Retention then isn't checked for it, and the report says so.
@@ -99,3 +89,4 @@
 - Every later file counts toward `--keep`, even one in doubt, so strays make a forecast too early.
 - Only generations that exist now are forecast. The file that a reader has open isn't at risk, and nor
   is an empty one. Arriving just as a log is removed counts as too late.
+- A reader that's stuck in the live log gets no warning until a generation is ahead of it.

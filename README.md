@@ -53,10 +53,30 @@ exits with 2 if it couldn't measure at all.
 
 An offset says what a process has asked the kernel for, and not what it has finished importing. A
 reader that uses `pread` or `mmap` never moves its offset, so it seems to be stuck at the start of
-its file. If it closes a file that it has mapped, or has a child process read it, that file isn't
-seen at all. "Passed" means that every reader is beyond a log, even one that skipped it. A
-rotated log that grows between the looks is `still being written` instead. Names change at the next rotation, so don't act on an old report. To
-find the name of a removed file that a reader has open, the program runs `readlink`.
+its file. "Passed" means that every reader is beyond a log, even one that skipped it. A rotated log
+that grows between the looks is `still being written` instead. Names change at the next rotation, so
+don't act on an old report. To find the name of a removed file that a reader has open, the program
+runs `readlink`.
+
+## Limits
+
+In these cases a log can be listed as passed too soon, or a backlog can be wrong.
+
+- **copytruncate.** Once the truncated log grows past a reader's old offset, its copy is listed as
+  passed, even if the reader never finished it. Rotate by renaming instead, as logrotate's `create`
+  does.
+- **A writer that's idle between the looks.** A rotated log that it still has open doesn't grow, so it
+  can be passed. Make `--interval` longer than the writer's pauses, or check with `fuser` that nothing
+  has the log open before you delete it.
+- **Old logs read through a child, a mapping, an appending descriptor or an unrelated name.** Those
+  aren't seen, so a reader that also follows the live log counts as beyond them. Give the child's
+  process number too, and keep old logs in the folder under their series' names. For a reader that
+  maps logs or opens them to append, go by its own records and not by "passed".
+- **Separate logs named like `truck17.log` and `truck18.log`.** They're taken for generations of one
+  log. Measure each by itself, as with `--match 'truck17.*'`, or give each its own folder.
+- **A file named otherwise that changes places with the live log at a rotation.** If it was written
+  after the live log, it comes before that log until the rotation and after it from then on, which
+  changes the backlog of a reader in either. Leave it out with `--match`.
 
 ## What's proved
 
@@ -116,14 +136,16 @@ The compiler checks that the program changes no file, and it may start no progra
 
 - Reading /proc and the folder, telling which descriptors are logs, and looking again during a
   rotation.
-- Reading numbers and dates from names, telling whether names are alike, choosing the series and its
-  live log, and doubting ties and empty files.
+- Reading numbers and dates from names, telling whether names are alike or compressed, choosing the
+  series and its live log, and doubting ties and empty files.
 - That a file isn't put in doubt without a reason.
-- Rotations of dated or zero-based names, and ones that also remove the oldest log.
+- Rotations of dated or zero-based names, and ones that also remove the oldest log, even while a
+  reader is in it.
 - Recognizing a removed log's compressed copy, and whether its name lets it be placed for sure.
 - Deciding when a speed can be measured, and the speed of a reader in a removed log.
-- The report's tables, and the rest of its wording. That includes printing "passed" beside the right
-  logs, and never showing an unknown position as caught up.
+- The report's tables, and the rest of its wording. That includes printing "passed" and "still being
+  written" beside the right logs, the line about a compressed generation, and never showing an
+  unknown position as caught up.
 
 The tests in src/ use a simulated machine, and compare backlogs, passed logs and warnings with plain
 models. The scripts in test/ use real processes, with logs that are renamed while they're measured,
