@@ -262,6 +262,21 @@ test "the newest dated log is the live one, if no log has the plain name" with s
   })
 }
 
+test "a rotated log isn't taken for the live one because it was written last" with scenarios {
+  scenarios.run(main, autostart: false, () => {
+    (rotated, live) = each(("a.1.log", "a.log"), ("a-1803884400.log", "a-1803888000.log"))
+    write_log(live, 0, 2m)
+    write_log(rotated, 30, 1m)
+    start_reader(11, live, 0)
+    result = run_during("logs 11 {each("", "--trust times --match a*")}", () => {
+      write_log(rotated, 58, 0s)
+      write_log(live, 4, -1s)
+    })
+
+    expect line_of(result, rotated).ends_with("Z still being written") and result.exit_code == 3
+  })
+}
+
 // At the first look, the live log may have yet to be made again after a rotation.
 test "whichever log grows, it's only passed if it was the live one" (
   grown: Few,
