@@ -159,16 +159,28 @@ pub spec fn is_same_process(before: Reader, after: Reader) -> Bool {
   before.process is some(was) and after.process is some(now) and was.started == now.started
 }
 
-// The generation is larger than it was at the first look, and had been rotated by then. Either it
-// wasn't the newest, or it had a rotated name and a new live log has been started since.
+// The generation is larger than it was at the first look, and had been rotated by then. That's so
+// if it wasn't the newest, if it had a rotated name and a new live log has been started since, or
+// if the log that's now surely the newest was there already.
 pub spec fn grew_after_rotation(first: History, second: History, at: Int) -> Bool {
   now = second.generations.get(at) else return false
   any was_at, was in first.generations {
     was.file.id == now.file.id
       and was.file.size < now.file.size
       and (was_at < first.generations.size - 1
-        or (was.rank is not none and second.generations.any(each => each.is_live)))
+        or (was.rank is not none and second.generations.any(each => each.is_live))
+        or has_newest_changed_places(first, second))
   }
+}
+
+spec fn has_newest_changed_places(first: History, second: History) -> Bool {
+  second.generations.last() is some(newest)
+    and newest.doubt is none
+    and any at, was in first.generations {
+      at < first.generations.size - 1
+        and was.file.id == newest.file.id
+        and was.file.name == newest.file.name
+    }
 }
 
 // The generation is ahead of the reader and isn't empty, and at the reader's speed it's gone first.
