@@ -2,8 +2,8 @@
 
 ## Open questions
 - Is the newest log exempt from `still being written` even if it has already been rotated? The first
-  look may find `a.log.1` and no `a.log`. If `a.log.1` then grows and `a.log` appears, rule 7 is taken
-  to win, and `a.log.1` isn't passed.
+  look may find `a.log.1` and no `a.log`, or a late write may put `a.1.log` after `a.log`. Rule 7 is
+  taken to win, so if such a log grows, it isn't passed.
 - How far should rule 2 go for a log that's been removed while a reader has it open? Its name stops
   changing, so it can't always say where the log belongs. The rule holds when retention removes the
   oldest log. With wrong times, it can fail if the log was removed from the middle of the series, if
@@ -69,7 +69,7 @@
 - A generation that would be passed, but wasn't the newest at the first look and is larger at the
   second, is `still being written`. It isn't counted as passed. Backlogs and the others are unaffected.
 - So is the newest, if it had a rotated name at the first look and a log has the live name at the
-  second.
+  second, or if the log that's surely the newest at the second was there under its name at the first.
 - A log that doesn't grow between the looks is taken to be finished.
 - The looks are compared by device and inode, so a new log that's given a removed one's inode between
   them can get that status needlessly.

@@ -135,11 +135,16 @@ fn grown_after_rotation(first: History, second: History) -> List<Bool> {
   claim result.size == second.generations.size
   claim every at, has_grown in result { has_grown == grew_after_rotation(first, second, at) }
 
-  // The newest is normally the live log, but the next one may not have been started yet.
-  is_newest_rotated =
+  // The newest is normally the live log. But the next one may not have been started yet, and where
+  // times give the order, a late write can put a rotated log after it.
+  older = first.generations[..max(first.generations.size - 1, 0)]
+  is_replaced =
     first.generations.last()?.rank is not none and second.generations.any(each => each.is_live)
-  count = if is_newest_rotated { first.generations.size } else { first.generations.size - 1 }
-  rotated = first.generations[..max(count, 0)]
+  is_overtaken = second.generations.last() is some(newest)
+    and newest.doubt is none
+    and older.any(each => each.file.id == newest.file.id and each.file.name == newest.file.name)
+
+  rotated = if is_replaced or is_overtaken { first.generations[..] } else { older }
   sizes = Map.of(rotated, each => (each.file.id, each.file.size))
   second.generations.map(each => sizes.get(each.file.id) is some(size) and size < each.file.size)
 }
