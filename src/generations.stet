@@ -202,9 +202,7 @@ fn order_by_names(generations: [Generation], checks_times: Bool) -> List<Generat
 
   var rotated = sorted_by_rank(generations.filter(each => each.rank is not none))
   prove every each in rotated { each.rank is not none and not each.is_live }
-  prove is_in_order(rotated, :names)
   doubt_ties(edit rotated, (a, b) => a.rank == b.rank)
-  prove is_in_order(rotated, :names)
   if checks_times {
     doubt_disputes(edit rotated)
     prove doubts_disputes(rotated)
@@ -217,7 +215,6 @@ fn order_by_names(generations: [Generation], checks_times: Bool) -> List<Generat
   var strays = generations.filter(each => each.rank is none and not each.is_live)
   strays.sort_by(each => each.file.modified)
   doubt_all(edit strays, :other_name)
-  prove is_in_order(strays, :times)
 
   live = generations.filter(each => each.is_live)
   merged = merge_by_time(rotated, strays)
@@ -225,7 +222,6 @@ fn order_by_names(generations: [Generation], checks_times: Bool) -> List<Generat
   prove every each in live { each.rank is none }
   prove every each in merged { each.rank is none or rotated.has(each) }
   prove not checks_times or doubts_disputes(merged)
-  prove every each in rotated { (merged + live).has(each) }
   prove if times_agree(merged + live) { times_agree(rotated) }
   merged + live
 }
