@@ -1,25 +1,29 @@
 # Notes
 
 ## Open questions
-- Is the newest log exempt from `still being written` even if it has already been rotated? The first
-  look may find `a.log.1` and no `a.log`, or a late write may put `a.1.log` after `a.log`. Rule 7 is
-  taken to win, so if such a log grows, it isn't passed.
-- How far should rule 2 go for a log that's been removed while a reader has it open? Its name stops
-  changing, so it can't always say where the log belongs. The rule holds when retention removes the
-  oldest log. With wrong times, it can fail if the log was removed from the middle of the series, if
-  the reader has several removed logs open, or if a compressed log with the same time takes its number.
+- May runs with different windows share a history? They're taken to, so a run with a short window
+  keeps what an earlier run with a longer one would still use.
+- Is a log folder that has been renamed "another folder"? It's taken to be, and its history is refused.
+  One that was made again at the same path isn't.
 
 ## Rules that must always hold
 1. A reader's backlog is the rest of its current file plus every later generation.
 2. Rotating a series changes nobody's backlog, whatever its logs' times are, in a folder with only
    those logs and without `--trust times`. Under `--trust times`, nor does any other renaming, if the
-   times all differ and the live name stays on the newest.
-3. A reader with no log open has an unknown position. It's never shown as caught up.
+   times all differ and the live name stays on the newest. With wrong times, a reader in a removed log
+   is excepted if the log was removed from the middle of the series, if the reader has several removed
+   logs open, or if a compressed log with the same time takes its number.
+3. A reader with no log open has an unknown position. It's never shown as caught up, and lets a log be
+   passed only if it was last seen beyond that very log, unchanged since.
 4. A log is listed as passed only when every reader that I named was seen beyond it.
-5. If retention will remove a log before a reader gets there at its present speed, I'm warned.
-6. Measuring changes no log and disturbs no reader.
-7. A log that was seen growing after its rotation is never listed as passed.
+5. If retention will remove a log before a reader gets there at its present speed, I'm warned. With
+   `--history`, that's its speed over the window.
+6. Measuring changes no log and disturbs no reader. Nothing changes on disk but the history.
+7. A log that was seen growing after its rotation is never listed as passed. That means that a look
+   within the window saw it already rotated, and smaller than now. A run's first look always counts.
 8. I'm never told that every reader will be in time while one has a compressed log ahead of it.
+9. What was seen of one process never counts for another, even with the same number, or after a reboot.
+10. Runs that overlap or are killed may lose sightings, but never damage the history.
 
 ## Other rules
 ### Order
@@ -66,20 +70,23 @@
   during it, and then the command fails.
 
 ### Logs that are still being written
-- A generation that would be passed, but wasn't the newest at the first look and is larger at the
-  second, is `still being written`. It isn't counted as passed. Backlogs and the others are unaffected.
-- So is the newest, if it had a rotated name at the first look and a log has the live name at the
-  second, or if the log that's surely the newest at the second was there under its name at the first.
-- A log that doesn't grow between the looks is taken to be finished.
-- The looks are compared by device and inode, so a new log that's given a removed one's inode between
-  them can get that status needlessly.
+- A generation that would be passed, but wasn't the newest at an earlier look and is larger now, is
+  `still being written`. It isn't counted as passed. Backlogs and the others are unaffected. The earlier
+  looks are the run's first, and with `--history` all those within the window, even before a reboot.
+- So is the newest at that look, if it had a rotated name then and a log has the live name now, or if
+  the log that's surely the newest now was there under its name then.
+- A log that hasn't grown since those looks is taken to be finished.
+- The looks are compared by device and inode, so a new log that has been given a removed one's inode
+  can get that status needlessly.
 
 ### Speeds and retention
 - The retention schedule is given by `--keep`, `--max-age` and `--rotate-every`. With neither limit,
   the report says that retention wasn't checked.
-- A reader is gaining if it read something and its backlog shrank between the looks.
-- Its speed is unknown if it moved backward, or if a log ahead of it was removed, compressed or cut
-  short meanwhile. Retention then isn't checked for it, and the report says so.
+- A reader is gaining if it read something and its backlog shrank over the time that's measured.
+- A speed can't be measured from a sighting if the reader has moved backward since, or if a log ahead of
+  it has been removed, compressed or cut short. With `--history`, the earliest sighting within the
+  window that's left is used. If there's none, the speed is unknown, for the reason that the run's own
+  two looks give. Retention then isn't checked for that reader, and the report says so.
 - A compressed generation counts at its size on disk, in backlogs and in warnings. If a reader has no
   warning, and its backlog counts one that's later than its current file, the report says that
   retention couldn't be checked for it, and why. That includes an empty one, one in doubt, and a
@@ -90,3 +97,22 @@
 - Only generations that exist now are forecast. The file that a reader has open isn't at risk, and nor
   is an empty one. Arriving just as a log is removed counts as too late.
 - A reader that's stuck in the live log gets no warning until a generation is ahead of it.
+
+### The history
+- The window is counted back from the second look, and includes a look that's exactly that old. Times
+  count from the machine's start, so setting the date changes nothing, except across a reboot.
+- A reader's latest sighting may be the run's own first look, but only with `--history`.
+- A reader with no log open isn't beyond a generation whose own place was in doubt at that sighting.
+- It was last seen in `a removed log` if any run since has missed that log, or if it was compressed. So
+  it was if the inode now has a newer name, or a new name and fewer bytes, as a new file would.
+- A position that's unknown for any other reason, at either look, forgets the earlier sightings. So does
+  the reader's end, even if its parent hasn't waited for it yet.
+- A look is kept while it, or an earlier one, is within the window of the run that took it or of the
+  run that's saving. After that, only each living reader's latest sighting is.
+- Runs that overlap each add their looks to the file. One that has waited 30 s for its turn gives up,
+  which is a failure to save. A run that couldn't measure saves nothing.
+- FILE also counts as in the log folder if a link leads from either to the other, or if it has a second
+  name there. A folder inside the log folder will do. FILE's own folder is never created.
+- A folder is known by its full path with links resolved. Giving no `--match` is the same as `*`.
+- While the history is saved, there's a hidden lock and a hidden copy beside it. The next run removes
+  any that a killed run left.

@@ -77,6 +77,10 @@ In these cases a log can be listed as passed too soon, or a backlog can be wrong
 - **A file named otherwise that changes places with the live log at a rotation.** If it was written
   after the live log, it comes before that log until the rotation and after it from then on, which
   changes the backlog of a reader in either. Leave it out with `--match`.
+- **A reader in a removed log, where times are wrong.** A rotation may change its backlog if the log
+  was removed from the middle of the series, if the reader has several removed logs open, or if a
+  compressed log with the same time takes its number. Don't touch rotated logs, and remove the oldest
+  first.
 
 ## What's proved
 
