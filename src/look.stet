@@ -8,12 +8,12 @@ import ./files { LogFile }
 import ./folder
 import ./generations { History, Trust }
 import ./position { OpenLog, Position, Unknown }
-import ./proc { Pid, Process, Wanted }
+import ./proc { Pid, Process, Uptime, Wanted }
 
-pub data Reader { pid: Pid, process: Process?, position: Position, seen_at: MonotonicTime }
+pub data Reader { pid: Pid, process: Process?, position: Position, seen_at: Uptime }
 
 // There's one reader for each process number that was named, in that order.
-pub data Look { history: History, readers: List<Reader> }
+pub data Look { history: History, readers: List<Reader>, ended_at: Uptime }
 
 pub type Failure = no_logs | keeps_changing | too_large
 
@@ -63,6 +63,7 @@ pub fn take_look(log_folder: Path, pattern: Str, trust: Trust?, pids: [Pid]) -> 
   Look {
     history,
     readers: sightings.map(((pid, sighting, seen_at)) => reader(history, pid, sighting, seen_at)),
+    ended_at: proc.uptime(),
   }
 }
 
@@ -104,14 +105,14 @@ fn scan_until_steady<E>(scan: fn() -> List<OpenLog> fails E) -> List<OpenLog>? {
   none
 }
 
-fn sight_each(pids: [Pid], wanted: Wanted) -> List<(Pid, Sighting, MonotonicTime)> {
+fn sight_each(pids: [Pid], wanted: Wanted) -> List<(Pid, Sighting, Uptime)> {
   claim result.size == pids.size
   claim every at, seen in result {
     seen.0 == pids[at]
       and any sight(pid, _) returned sighting { pid == seen.0 and sighting == seen.1 }
   }
 
-  pids.map(pid => (pid, sight(pid, wanted), Clock.monotonic()))
+  pids.map(pid => (pid, sight(pid, wanted), proc.uptime()))
 }
 
 fn sight(pid: Pid, wanted: Wanted) -> Sighting {
@@ -143,7 +144,7 @@ fn sight(pid: Pid, wanted: Wanted) -> Sighting {
   }
 }
 
-fn reader(history: History, pid: Pid, sighting: Sighting, seen_at: MonotonicTime) -> Reader {
+fn reader(history: History, pid: Pid, sighting: Sighting, seen_at: Uptime) -> Reader {
   claim result.pid == pid and result.seen_at == seen_at
   claim if sighting is :seen(process, open_logs) {
     result.process == process and result.position == position.locate(history, open_logs)

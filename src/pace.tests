@@ -4,9 +4,8 @@ import ./samples { four_logs, log, open_log, removed_log }
 // The speed of a reader that has `from` open among the four logs, and 5 s later has `to` open.
 fn speed(from: OpenLog, to: OpenLog, later_logs: [LogFile] = four_logs()) -> Speed {
   (first, second) = (generations.order(four_logs(), none), generations.order(later_logs, none))
-  now = Clock.monotonic()
-  before = Reader { pid: 1, process: none, position: position.locate(first, [from]), seen_at: now }
-  after = Reader { ..before, position: position.locate(second, [to]), seen_at: now + 5s }
+  before = Reader { pid: 1, process: none, position: position.locate(first, [from]), seen_at: 1h }
+  after = Reader { ..before, position: position.locate(second, [to]), seen_at: 1h + 5s }
   measure(first, before, second, after)
 }
 

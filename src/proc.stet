@@ -3,6 +3,7 @@ import exec
 import file_details
 import io
 import system
+import unix
 import ./files { ByteCount, FileId, LogFile }
 import ./folder
 import ./names
@@ -14,6 +15,12 @@ pub type Pid = Int where 1 <= it <= 4_194_304, "has to be a process number"
 pub data Process { name: Text, started: Int }
 
 pub data Malformed {}
+
+// The time since the machine started. It's the same for every run, and setting the date leaves it
+// alone.
+pub type Uptime = Duration
+
+pub fn uptime() -> Uptime { 1us * (unix.Process.read_clock(:since_boot) / 1000) }
 
 pub fn identify(pid: Pid) -> Process {
   parse_stat(io.read("/proc/{pid}/stat").utf8_lossy()) else fail Malformed {}
