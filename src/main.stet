@@ -149,7 +149,7 @@ fn run(options: Options) -> u8 {
   if found.is_anything_unknown() { something_is_unknown } else { all_is_well }
 }
 
-fn main() -> u8 {
+pub fn main() -> u8 {
   claim after cli.read<Options>(_, _, _, _, _) returned _ { run called }
   claim before run(options) { last cli.read<Options> returned options }
   claim every run(_) returned code { result == code }

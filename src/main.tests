@@ -1,82 +1,9 @@
-// These tests run the real main on a simulated machine, with a /proc that they fill in.
-import file_details
+// These tests run the real main on a simulated machine.
 import sim
-import server/scenarios { CommandResult, main_host, run_command, start_command, wait, write_file }
-import ./samples { start }
-
-// The folder starts with four hourly generations.
-fn with_machine(scene: fn()) {
-  scenarios.run(main, autostart: false, () => {
-    write_log("a.3", 1000, 150m)
-    write_log("a.2", 200, 90m)
-    write_log("a.1", 30, 30m)
-    write_log("a", 4, 0s)
-    scene()
-  })
-}
-
-// The rotated logs have 100,000 bytes each. The live one has 50,000, and is a minute old.
-fn with_large_logs(rotated: Int, scene: fn()) {
-  scenarios.run(main, autostart: false, () => {
-    for number in 1..=rotated { write_log("a.{number}", 100_000, 1h * number - 30m) }
-    write_log("a", 50_000, 1m)
-    scene()
-  })
-}
-
-fn write_log(name: Str, size: Size, age: Duration) {
-  main_host().edit_disk(disk => {
-    disk.time = (start - age).micros() * 1000
-    disk.write_file("logs/{name}", List.filled(size, u8('x')))
-  })
-}
-
-fn start_process(pid: Int, started: Int = 1) {
-  write_file("/proc/{pid}/stat", "{pid} (importer) S{" 0".repeat(18)} {started} 0\n")
-  write_file("/proc/{pid}/fd/0", "")
-}
-
-fn seek(pid: Int, offset: Int, flags: Str = "0100000") {
-  write_file("/proc/{pid}/fdinfo/3", "pos:\t{offset}\nflags:\t{flags}\n")
-}
-
-// A hard link follows the file when it's renamed, as a real descriptor does.
-fn start_reader(pid: Int, name: Str, offset: Int) {
-  start_process(pid)
-  seek(pid, offset)
-  main_host().edit_disk(disk => {
-    with Fs, Disk, FileInfo, FileControl = edit disk {
-      file_details.make_hard_link("logs/{name}", "/proc/{pid}/fd/3") catch e { panic("{e}") }
-    }
-  })
-}
-
-fn rename(from: Path, to: Path) {
-  main_host().edit_disk(disk => {
-    with Fs, Disk, FileInfo, FileControl = edit disk {
-      if Fs.rename(:path(from), :path(to)) is not :done { panic("the file is there") }
-    }
-  })
-}
-
-fn move_reader(pid: Int, name: Str, offset: Int) {
-  rename("/proc/{pid}/fd/3", "closed")
-  start_reader(pid, name, offset)
-}
-
-// Runs the command, and makes a change between its two looks.
-fn run_during(arguments: Str, change: fn()) -> CommandResult {
-  process = start_command(arguments)
-  wait(1s)
-  change()
-  exit_code = process.wait_for_exit(1h) else panic("the command ends")
-  CommandResult { exit_code, stdout: process.stdout() }
-}
-
-// The output's line that starts with this word, with single spaces between its columns.
-fn line_of(result: CommandResult, first_word: Str) -> Text {
-  line = result.stdout.lines().first_where(line => line.words().first() == first_word)
-  (line else "").words().list().join(" ")
+import server/scenarios { CommandResult, main_host, run_command, write_file }
+import ./machine {
+  line_of, move_reader, name_after, rename, rotate, run_during, seek, start_process, start_reader,
+  with_large_logs, with_machine, write_log,
 }
 
 test "the report lists the generations and each reader's backlog" with scenarios {
@@ -143,18 +70,6 @@ type Sizes = List<Few> where 1 <= it.size <= 5
 
 // Each reader has chosen a generation and an offset, or has no log open.
 type Readers = List<(Few, Few)?> where 1 <= it.size <= 3
-
-fn name_after(rotations: Int) -> Text {
-  if rotations == 0 { "a" } else { "a.{rotations}" }
-}
-
-fn rotate(count: Int) {
-  for number in reverse 0..count {
-    rename("logs/{name_after(number)}", "logs/{name_after(number + 1)}")
-  }
-
-  write_log("a", 0, -1s)
-}
 
 test "the printed backlogs and passed logs match a plain model, across a rotation" (
   sizes: Sizes,
