@@ -1,6 +1,6 @@
 // A simulated machine for the real main to run on, with a /proc that the tests fill in.
 import file_details
-import server/scenarios { CommandResult, main_host, start_command, wait, write_file }
+import server/scenarios { CommandResult, main_host, run_command, start_command, wait, write_file }
 import ./main
 import ./samples { start }
 
@@ -89,4 +89,14 @@ pub fn rotate(count: Int) {
   }
 
   write_log("a", 0, -1s)
+}
+
+pub fn files() -> Map<Text, List<u8>> { main_host().edit_disk(disk => copy disk.files) }
+
+// The options are refused with these words, before anything is measured or written.
+pub fn expect_refusal(options: Str, words: Str) {
+  (before, began) = (files(), Clock.now())
+  result = run_command("--interval 1h {options} logs 4194304")
+  expect result.exit_code == 2 and result.stdout == "" and result.stderr.contains(words)
+  expect files() == before and Clock.now() - began < 1h
 }

@@ -3,16 +3,20 @@
 // Says how far each of the processes is behind in reading the rotated log in FOLDER.
 import cli
 import io
+import system
 import tasks
 import ./findings
+import ./folder
 import ./generations { Trust }
+import ./history_file
 import ./look
+import ./memory { Subject }
 import ./proc { Pid }
 import ./report
 import ./retention { Keep, Schedule, Span }
 
-// Measuring never changes a file. The one program that it starts is readlink.
-claim never uses files except [files.read, proc.run_readlink]
+// Only saving the history changes a file. The one program that it starts is readlink.
+claim never uses files except [files.read, io.update, proc.run_readlink]
 
 // Measures how far each reader of a rotated log is behind.
 data Options {
@@ -24,6 +28,7 @@ data Options {
   rotate_every: Span = 1h,  // the time from one rotation to the next
   pattern: Text?,           // which names are generations, with * and ?, if not all of them
   trust: Trust?,            // order the generations by names alone, or with --match by times alone
+  history: cli.File?,       // where to remember what this run and earlier ones saw
 }
   where trust != :times or pattern is not none,
     "--trust times needs --match, or any file in the folder could pass for a log"
@@ -37,6 +42,7 @@ Options is cli.Cli {
   rotate_every as "--rotate-every DURATION"
   pattern as "--match PATTERN"
   trust as "--trust"
+  history as "--history FILE"
 }
 
 type Pids = List<Pid> where it.size > 0
@@ -98,7 +104,7 @@ fn run(options: Options) -> u8 {
   }
 
   // It prints the report of those findings, and exits with 1 for a warning, or else with 3 if
-  // anything is unknown or in doubt, or else with 0.
+  // anything is unknown or in doubt or the history wasn't saved, or else with 0.
   claim findings.of.calls.size <= 1
   claim if succeeds {
     last findings.of returned found
@@ -106,7 +112,7 @@ fn run(options: Options) -> u8 {
       and result
         == if found.readers.any(each => findings.is_warned(each)) {
           1
-        } else if findings.is_all_known(found) {
+        } else if findings.is_all_known(found) and not (io.update failed _) {
           0
         } else {
           3
@@ -135,18 +141,54 @@ fn run(options: Options) -> u8 {
     }
   }
 
+  // The only file that's saved is the history, and only once it has been accepted.
+  claim before io.update(path, _, _, _) {
+    options.history is some(file) and path == file.path() and history_file.load(path, _) returned _
+  }
+
+  // If it's refused, nothing is measured.
+  claim before look.take_look(_, _, _, _) {
+    options.history is none or history_file.load returned _
+  }
+
   log_folder = options.folder.path()
   pattern = options.pattern else "*"
   pids = Set.of(options.pids).keys()
+  remembered = if options.history is some(file) {
+    subject = Subject { folder: folder.identify(log_folder).path, pattern, trust: options.trust }
+    some(history_file.load(file.path(), subject))
+  } else {
+    none
+  }
+
   first = look.take_look(log_folder, pattern, options.trust, pids)
   if tasks.sleep(options.interval) is not :woke { panic("nothing cancels main or limits its time") }
   second = look.take_look(log_folder, pattern, options.trust, pids)
 
   schedule = Schedule { period: options.rotate_every, keep: options.keep, max_age: options.max_age }
   found = findings.of(first, second, schedule, Clock.now())
+  is_unsaved = options.history is some(file)
+    and remembered is some(earlier)
+    and not save(file.path(), earlier.subject)
+
   io.write_stdout(report.text(found))
   if found.has_warning() { return retention_warning }
-  if found.is_anything_unknown() { something_is_unknown } else { all_is_well }
+  if found.is_anything_unknown() or is_unsaved { something_is_unknown } else { all_is_well }
+}
+
+// Returns false if it couldn't, and says why. The report is worth having anyway.
+fn save(file: Path, subject: Subject) -> Bool {
+  history_file.save(file, subject) catch failure {
+    why = match failure {
+      io.Error(e) => "{e}"
+      history_file.Unusable(e) => e.message
+    }
+
+    Log.line("behind: couldn't save the history: {system.unquoted_line(why)}")
+    return false
+  }
+
+  true
 }
 
 pub fn main() -> u8 {
@@ -159,6 +201,8 @@ pub fn main() -> u8 {
   run(options) catch failure {
     match failure {
       io.Error(e) => io.report(cannot_measure, "behind: {e}")
+      history_file.Unusable(e) =>
+        io.report(cannot_measure, "behind: {system.unquoted_line(e.message)}")
       look.Failure(:no_logs) =>
         io.report(cannot_measure, "behind: found no logs in {options.folder}")
       look.Failure(:keeps_changing) =>

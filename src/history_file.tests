@@ -1,0 +1,86 @@
+// These tests run the real main on a simulated machine.
+import server/scenarios { CommandResult, main_host, read_file_bytes, run_command, write_file }
+import ./machine { expect_refusal, start_reader, with_machine, write_log }
+
+test "the history is created if it's missing, and only if it's asked for" with scenarios {
+  with_machine(() => {
+    start_reader(11, "a", 4)
+    before = machine.files()
+    expect run_command("logs 11").exit_code == 0 and machine.files() == before
+
+    for _ in 0..2 {
+      expect run_command("--history seen logs 11").exit_code == 0
+      var after = machine.files()
+      expect after.swap_remove("seen") is not none and after == before
+    }
+  })
+}
+
+test "a file that isn't a history is refused by name" with scenarios {
+  with_machine(() => {
+    write_file("state/trucks.csv", each("17,52.52,13.40\n", "", "behind", "behind history\n"))
+    expect_refusal("--history state/trucks.csv", "state/trucks.csv")
+    expect_refusal("--history state", "state")
+  })
+}
+
+test "a history that can't be read is refused by name" with scenarios {
+  with_machine(() => {
+    _ = run_command("--history seen logs 11")
+    main_host().edit_disk(disk => { disk.denied = ["seen"] })
+    expect_refusal("--history seen", "seen")
+  })
+}
+
+test "a damaged history is refused by name" (place: u16, change: u8) with scenarios {
+  with_machine(() => {
+    start_reader(11, "a.1", 0)
+    _ = run_command("--history seen logs 11")
+    var saved = read_file_bytes("seen") else panic("it was saved")
+    at = Int(place) % saved.size
+    if change == 0 { saved.truncate(at) } else { saved[at] ^= change }
+    write_file("seen", saved)
+    expect_refusal("--history seen", "seen")
+  })
+}
+
+test "a history that was made for something else is refused, and says what" with scenarios {
+  with_machine(() => {
+    write_log("old/a", 1, 0s)
+    (made_for, difference) = each(
+      ("logs/old", "folder (/here/logs/old)"),
+      ("logs --match a*", "--match (a*)"),
+      ("logs --trust names", "--trust (names)"),
+      ("logs --match a* --trust times", "--match (a*), and another --trust (times)"),
+    )
+    _ = run_command("--history seen {made_for} 11")
+    expect_refusal("--history seen", "behind: seen was made for another {difference}\n")
+  })
+}
+
+test "a history fits its folder by any path, and whatever the other options are" with scenarios {
+  with_machine(() => {
+    start_reader(11, "a", 4)
+    _ = run_command("--history seen logs 12")
+    expect run_command("--history seen --match * --keep 9 /here/logs/../logs/ 11").exit_code == 0
+  })
+}
+
+test "if saving fails, the report is still printed, and exit 0 becomes 3" with scenarios {
+  with_machine(() => {
+    start_reader(11, "a.2", 0)
+    (schedule, exit_code) = each(("", 3), ("--keep 3", 1))
+    result = run_command("--history nowhere/seen {schedule} logs 11")
+    expect result.exit_code == exit_code and result.stdout.contains("Passed by every reader: 1 ")
+    expect result.stderr
+      == "behind: couldn't save the history: \"nowhere/seen\": no such file or folder\n"
+  })
+}
+
+test "a file that takes the history's place during a run isn't overwritten" with scenarios {
+  with_machine(() => {
+    start_reader(11, "a", 4)
+    result = machine.run_during("--history seen logs 11", () => write_file("seen", "notes"))
+    expect result.exit_code == 3 and read_file_bytes("seen") == "notes".bytes
+  })
+}
