@@ -1,5 +1,7 @@
 // Reads and saves the file that --history names. No other module changes anything on disk.
 import io
+import ./folder
+import ./generations { Trust }
 import ./memory { Memory, Refusal, Subject }
 
 // The file can't be used. The message names it, and says why.
@@ -8,8 +10,16 @@ pub data Unusable { message: Text }
 // Otherwise a run that was stopped while it saved would hold up every later report.
 const max_wait = 30s
 
-pub fn load(file: Path, subject: Subject) -> Memory {
+pub fn load(file: Path, log_folder: Path, pattern: Str, trust: Trust?) -> Memory {
   claim never uses files except [files.read]
+  claim if succeeds { folder.holds(log_folder, file) returned false }
+
+  subject = Subject { folder: folder.identify(log_folder).path, pattern, trust }
+
+  // It could pass for a log there, or replace one.
+  if folder.holds(log_folder, file) {
+    fail Unusable { message: "keep {file.display()} outside the log folder" }
+  }
 
   decode(file, read(file), subject)
 }

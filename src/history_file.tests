@@ -1,4 +1,6 @@
 // These tests run the real main on a simulated machine.
+import file_details
+import system
 import server/scenarios { CommandResult, main_host, read_file_bytes, run_command, write_file }
 import ./machine { expect_refusal, start_reader, with_machine, write_log }
 
@@ -12,6 +14,51 @@ test "the history is created if it's missing, and only if it's asked for" with s
       expect run_command("--history seen logs 11").exit_code == 0
       var after = machine.files()
       expect after.swap_remove("seen") is not none and after == before
+    }
+  })
+}
+
+test "a history in the log folder is refused, by whatever path" with scenarios {
+  with_machine(() => {
+    write_file("state/.keep", "")
+    link("to_new", "logs/new")
+    link("state/to_log", "/here/logs/a.1")
+    link("state/to_archive", "../logs/archive")
+    link("logs/.to_state", "../state/linked")
+    link("state/through", "../logs/.to_state")
+    write_log("archive/a.4", 1, 4h)
+    start_reader(11, "a.2", 0)
+    options = each(
+      "--history logs/a",
+      "--history logs/new",
+      "--match a* --history state/../logs/.history",
+      "--history state/to_archive/../new",
+      "--history to_new",
+      "--history state/to_log",
+      "--history logs/.to_state",
+      "--history state/linked",
+      "--history state/through",
+      "--history /proc/11/fd/3",
+    )
+    expect_refusal(options, "outside the log folder")
+  })
+}
+
+test "a history may be below the log folder, or behind a link" with scenarios {
+  with_machine(() => {
+    write_log("state/.keep", 0, 0s)
+    link("seen", "logs/state/seen")
+    link("logs/.loop", ".loop")
+    start_reader(11, "a", 4)
+    expect run_command("--history {each("logs/state/seen", "seen")} logs 11").exit_code == 0
+    expect read_file_bytes("logs/state/seen") is not none
+  })
+}
+
+fn link(name: Path, target: Str) {
+  main_host().edit_disk(disk => {
+    with Fs, Disk, FileInfo, FileControl = edit disk {
+      file_details.make_symlink(system.any_path(target), name) catch e { panic("{e}") }
     }
   })
 }

@@ -6,7 +6,6 @@ import io
 import system
 import tasks
 import ./findings
-import ./folder
 import ./generations { Trust }
 import ./history_file
 import ./look
@@ -143,7 +142,9 @@ fn run(options: Options) -> u8 {
 
   // The only file that's saved is the history, and only once it has been accepted.
   claim before io.update(path, _, _, _) {
-    options.history is some(file) and path == file.path() and history_file.load(path, _) returned _
+    options.history is some(file)
+      and path == file.path()
+      and history_file.load(path, options.folder.path(), _, _) returned _
   }
 
   // If it's refused, nothing is measured.
@@ -155,8 +156,7 @@ fn run(options: Options) -> u8 {
   pattern = options.pattern else "*"
   pids = Set.of(options.pids).keys()
   remembered = if options.history is some(file) {
-    subject = Subject { folder: folder.identify(log_folder).path, pattern, trust: options.trust }
-    some(history_file.load(file.path(), subject))
+    some(history_file.load(file.path(), log_folder, pattern, options.trust))
   } else {
     none
   }
