@@ -1,9 +1,11 @@
 // Draws the conclusions that the report prints, from two looks.
+import ./files { FileId }
 import ./generations { Generation, History }
 import ./look { Look, Reader }
 import ./names
 import ./pace { Speed }
 import ./passed
+import ./past { Past }
 import ./position { Unknown }
 import ./retention { Risk, Schedule }
 
@@ -22,9 +24,8 @@ pub data Findings {
   has_schedule: Bool,
 }
 
-pub fn of(first: Look, second: Look, schedule: Schedule, now: Moment) -> Findings {
-  require first.readers.size == second.readers.size
-  proved require first.history.generations.all_distinct(each => each.file.id)
+pub fn of(past: Past, second: Look, schedule: Schedule, now: Moment) -> Findings {
+  require past.first_look().readers.size == second.readers.size
 
   claim result.generations == second.history.generations
   claim result.readers.size == second.readers.size
@@ -34,7 +35,8 @@ pub fn of(first: Look, second: Look, schedule: Schedule, now: Moment) -> Finding
     shown = result.readers[at].reader
     shown.pid == reader.pid
       and (shown == reader
-        or (shown.position is :unknown(_) and not is_same_process(first.readers[at], reader)))
+        or (shown.position is :unknown(_)
+          and not is_same_process(past.first_look().readers[at], reader)))
   }
 
   // Every reader that was looked at has a say in what's passed.
@@ -53,13 +55,13 @@ pub fn of(first: Look, second: Look, schedule: Schedule, now: Moment) -> Finding
 
   // Nor is one that was seen growing after its rotation.
   claim every at, is_passed in result.is_passed {
-    if is_passed { not grew_after_rotation(first.history, second.history, at) }
+    if is_passed { not was_seen_growing(past, second, at) }
   }
 
   // Any other is, once every reader that's reported is surely beyond it.
   claim result.is_passed.size == result.generations.size
   claim every at in 0..result.generations.size {
-    if is_left_by_all(result, at) and not grew_after_rotation(first.history, second.history, at) {
+    if is_left_by_all(result, at) and not was_seen_growing(past, second, at) {
       result.is_passed[at]
     }
   }
@@ -67,13 +69,12 @@ pub fn of(first: Look, second: Look, schedule: Schedule, now: Moment) -> Finding
   // A generation is said to be still being written just when that's all that keeps it from passing.
   claim result.is_still_written.size == result.generations.size
   claim every at, is_still_written in result.is_still_written {
-    is_still_written
-      == (is_left_by_all(result, at) and grew_after_rotation(first.history, second.history, at))
+    is_still_written == (is_left_by_all(result, at) and was_seen_growing(past, second, at))
   }
 
   // Nothing is passed if a process that's there now isn't known to be the one that was there first.
   claim every at, reader in second.readers {
-    if reader.process is not none and not is_same_process(first.readers[at], reader) {
+    if reader.process is not none and not is_same_process(past.first_look().readers[at], reader) {
       result.readers[at].reader.position is :unknown(_) and not result.is_passed.has(true)
     }
   }
@@ -81,6 +82,7 @@ pub fn of(first: Look, second: Look, schedule: Schedule, now: Moment) -> Finding
   // With a schedule, every reader whose position and speed are known gets a forecast.
   claim result.has_schedule == (schedule.keep is not none or schedule.max_age is not none)
   claim every at, each in result.readers {
+    first = past.first_look()
     each.speed == pace.measure(first.history, first.readers[at], second.history, each.reader)
   }
 
@@ -105,6 +107,7 @@ pub fn of(first: Look, second: Look, schedule: Schedule, now: Moment) -> Finding
     each.is_behind_compressed == has_compressed_ahead(each, result.generations)
   }
 
+  first = past.first_look()
   generations = second.history.generations
   time_left = schedule.time_left(second.history, now)
   readers = List.filled_by(second.readers.size, at => {
@@ -119,7 +122,7 @@ pub fn of(first: Look, second: Look, schedule: Schedule, now: Moment) -> Finding
   })
 
   is_left = passed.find(generations, readers.map(each => each.reader.position))
-  has_grown = grown_after_rotation(first.history, second.history)
+  has_grown = seen_growing(past, second)
   Findings {
     generations,
     is_passed: List.filled_by(generations.size, at => is_left[at] and not has_grown[at]),
@@ -130,8 +133,21 @@ pub fn of(first: Look, second: Look, schedule: Schedule, now: Moment) -> Finding
 }
 
 // Says of each generation at the second look whether its writer has gone on adding to it.
+fn seen_growing(past: Past, second: Look) -> List<Bool> {
+  claim result.size == second.history.generations.size
+  claim every at, has_grown in result { has_grown == was_seen_growing(past, second, at) }
+
+  var found = List.filled(second.history.generations.size, false)
+  for when, earlier in past.looks {
+    if not past.is_recent(when, second) { continue }
+    has_grown = grown_after_rotation(earlier.history, second.history)
+    found = List.filled_by(found.size, at => found[at] or has_grown[at])
+  }
+
+  found
+}
+
 fn grown_after_rotation(first: History, second: History) -> List<Bool> {
-  proved require first.generations.all_distinct(each => each.file.id)
   claim result.size == second.generations.size
   claim every at, has_grown in result { has_grown == grew_after_rotation(first, second, at) }
 
@@ -145,7 +161,11 @@ fn grown_after_rotation(first: History, second: History) -> List<Bool> {
     and older.any(each => each.file.id == newest.file.id and each.file.name == newest.file.name)
 
   rotated = if is_replaced or is_overtaken { first.generations[..] } else { older }
-  sizes = Map.of(rotated, each => (each.file.id, each.file.size))
+  var sizes = Map<FileId, Int>()
+  for each in rotated {
+    sizes[each.file.id] = min(each.file.size, sizes.get(each.file.id) else each.file.size)
+  }
+
   second.generations.map(each => sizes.get(each.file.id) is some(size) and size < each.file.size)
 }
 
@@ -162,6 +182,13 @@ pub spec fn is_surely_beyond(reader: Reader, at: Int) -> Bool {
 
 pub spec fn is_same_process(before: Reader, after: Reader) -> Bool {
   before.process is some(was) and after.process is some(now) and was.started == now.started
+}
+
+// A look within the window saw the generation already rotated, and smaller than now.
+pub spec fn was_seen_growing(past: Past, second: Look, at: Int) -> Bool {
+  any when, earlier in past.looks {
+    past.is_within_window(when, second) and grew_after_rotation(earlier.history, second.history, at)
+  }
 }
 
 // The generation is larger than it was at the first look, and had been rotated by then. That's so

@@ -2,7 +2,10 @@
 import io
 import ./folder
 import ./generations { Trust }
+import ./look { Look }
 import ./memory { Memory, Refusal, Subject }
+import ./proc
+import ./retention { Span }
 
 // The file can't be used. The message names it, and says why.
 pub data Unusable { message: Text }
@@ -25,8 +28,12 @@ pub fn load(file: Path, log_folder: Path, pattern: Str, trust: Trust?) -> Memory
 }
 
 // The file is read again, since other runs may have saved meanwhile.
-pub fn save(file: Path, subject: Subject) {
-  io.update(file, wait: max_wait, contents => decode(file, contents, subject).encode())
+pub fn save(file: Path, subject: Subject, looks: [Look], window: Span) {
+  io.update(file, wait: max_wait, contents => {
+    var remembered = decode(file, contents, subject)
+    remembered.add(looks, window)
+    remembered.encode()
+  })
 }
 
 // A file that was named by mistake may be a pipe or a huge log, so neither is read whole.
@@ -38,7 +45,8 @@ fn read(file: Path) -> List<u8>? {
 }
 
 fn decode(file: Path, contents: [u8]?, subject: Subject) -> Memory {
-  memory.decode(contents, subject) catch refusal {
+  boot = proc.boot()
+  memory.decode(contents, subject, boot) catch refusal {
     fail Unusable { message: "{file.display()} {explain(refusal, subject)}" }
   }
 }

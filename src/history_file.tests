@@ -131,3 +131,10 @@ test "a file that takes the history's place during a run isn't overwritten" with
     expect result.exit_code == 3 and read_file_bytes("seen") == "notes".bytes
   })
 }
+
+test "a window has to be positive, and needs a history" with scenarios {
+  with_machine(() => {
+    expect_refusal("--window 10m", "--history")
+    expect_refusal("--history seen --window={each("0s", "-1m")}", "--window")
+  })
+}

@@ -1,5 +1,6 @@
 // A simulated machine for the real main to run on, with a /proc that the tests fill in.
 import file_details
+import sim
 import server/scenarios { CommandResult, main_host, run_command, start_command, wait, write_file }
 import ./main
 import ./samples { start }
@@ -7,6 +8,7 @@ import ./samples { start }
 // The folder starts with four hourly generations.
 pub fn with_machine(scene: fn()) {
   scenarios.run(main.main, autostart: false, () => {
+    set_boot("first")
     write_log("a.3", 1000, 150m)
     write_log("a.2", 200, 90m)
     write_log("a.1", 30, 30m)
@@ -23,6 +25,25 @@ pub fn with_large_logs(rotated: Int, scene: fn()) {
     scene()
   })
 }
+
+// The folder of the cases in the ticket about --history. Its speeds depend on exact times.
+pub fn with_position_logs(scene: fn()) {
+  sim.set_max_delay(0ms)
+  scenarios.run(main.main, autostart: false, () => {
+    set_boot("first")
+    for number in 1..=4 { write_log("pos.log.{number}", 100_000, 1h * number - 30m) }
+    write_log("pos.log", 50_000, 0s)
+    scene()
+  })
+}
+
+// Runs the command so that its second look is that long after the first run's first.
+pub fn run_at(time: Duration, arguments: Str = "4711") -> CommandResult {
+  wait(max(time - 5s - 1us * Clock.monotonic_micros(), 0s))
+  run_command("--keep 24 --history seen logs {arguments}")
+}
+
+pub fn set_boot(id: Str) { write_file("/proc/sys/kernel/random/boot_id", "{id}\n") }
 
 pub fn write_log(name: Str, size: Size, age: Duration) {
   main_host().edit_disk(disk => {
@@ -79,16 +100,16 @@ pub fn line_of(result: CommandResult, first_word: Str) -> Text {
   (line else "").words().list().join(" ")
 }
 
-pub fn name_after(rotations: Int) -> Text {
-  if rotations == 0 { "a" } else { "a.{rotations}" }
+pub fn name_after(rotations: Int, live: Str = "a") -> Text {
+  if rotations == 0 { live } else { "{live}.{rotations}" }
 }
 
-pub fn rotate(count: Int) {
+pub fn rotate(count: Int, live: Str = "a") {
   for number in reverse 0..count {
-    rename("logs/{name_after(number)}", "logs/{name_after(number + 1)}")
+    rename("logs/{name_after(number, live)}", "logs/{name_after(number + 1, live)}")
   }
 
-  write_log("a", 0, -1s)
+  write_log(live, 0, -1s)
 }
 
 pub fn files() -> Map<Text, List<u8>> { main_host().edit_disk(disk => copy disk.files) }

@@ -8,8 +8,9 @@ import tasks
 import ./findings
 import ./generations { Trust }
 import ./history_file
-import ./look
+import ./look { Look }
 import ./memory { Subject }
+import ./past { Past }
 import ./proc { Pid }
 import ./report
 import ./retention { Keep, Schedule, Span }
@@ -28,9 +29,11 @@ data Options {
   pattern: Text?,           // which names are generations, with * and ?, if not all of them
   trust: Trust?,            // order the generations by names alone, or with --match by times alone
   history: cli.File?,       // where to remember what this run and earlier ones saw
+  window: Span?,            // how far back in the history to measure from, if that isn't 30m
 }
   where trust != :times or pattern is not none,
-    "--trust times needs --match, or any file in the folder could pass for a log"
+    "--trust times needs --match, or any file in the folder could pass for a log",
+    window is none or history is not none, "--window needs --history"
 
 Options is cli.Cli {
   folder as "FOLDER"
@@ -42,10 +45,13 @@ Options is cli.Cli {
   pattern as "--match PATTERN"
   trust as "--trust"
   history as "--history FILE"
+  window as "--window DURATION"
 }
 
 type Pids = List<Pid> where it.size > 0
 type Interval = Duration where it >= 1ms, "has to be at least 1ms"
+
+const default_window = 30m
 
 const all_is_well = 0
 const retention_warning = 1
@@ -67,15 +73,27 @@ fn run(options: Options) -> u8 {
     trust != :times or (options.pattern is some(chosen) and chosen == pattern)
   }
 
-  claim before findings.of(first, second, _, _) {
+  claim before findings.of(past, second, _, _) {
     look.take_look.calls.size == 2
       and last look.take_look returned second
-      and every look.take_look(_, _, _, _) returned seen { seen == first or seen == second }
+      and every look.take_look(_, _, _, _) returned seen {
+        seen == past.first_look() or seen == second
+      }
+  }
+
+  // Earlier runs only count with --history, and then the window is 30m unless it's given.
+  claim before findings.of(past, _, _, _) {
+    if options.history is none {
+      past.looks.size == 1 and past.window is none
+    } else {
+      past.window == (options.window else 30m)
+    }
   }
 
   // Nothing is passed unless every process that was named kept its number from the first look to
   // the second, and was then surely beyond it.
-  claim every findings.of(first, second, _, _) returned found {
+  claim every findings.of(past, second, _, _) returned found {
+    first = past.first_look()
     every at, is_passed in found.is_passed {
       every pid in options.pids {
         not is_passed or any i, reader in second.readers {
@@ -88,10 +106,10 @@ fn run(options: Options) -> u8 {
     }
   }
 
-  // Nor is a log that grew from the first look to the second, after its rotation.
-  claim every findings.of(first, second, _, _) returned found {
+  // Nor is a log that a look within the window saw already rotated, and smaller than now.
+  claim every findings.of(past, second, _, _) returned found {
     every at, is_passed in found.is_passed {
-      not is_passed or not findings.grew_after_rotation(first.history, second.history, at)
+      not is_passed or not findings.was_seen_growing(past, second, at)
     }
   }
 
@@ -161,15 +179,22 @@ fn run(options: Options) -> u8 {
     none
   }
 
+  subject = copy remembered?.subject
+  window = options.window else default_window
   first = look.take_look(log_folder, pattern, options.trust, pids)
+  past = match take remembered {
+    some(earlier) => earlier.into_past(first, window)
+    none => Past { looks: [first], window: none }
+  }
+
   if tasks.sleep(options.interval) is not :woke { panic("nothing cancels main or limits its time") }
   second = look.take_look(log_folder, pattern, options.trust, pids)
 
   schedule = Schedule { period: options.rotate_every, keep: options.keep, max_age: options.max_age }
-  found = findings.of(first, second, schedule, Clock.now())
+  found = findings.of(past, second, schedule, Clock.now())
   is_unsaved = options.history is some(file)
-    and remembered is some(earlier)
-    and not save(file.path(), earlier.subject)
+    and subject is some(measured)
+    and not save(file.path(), measured, [past.first_look(), second], window)
 
   io.write_stdout(report.text(found))
   if found.has_warning() { return retention_warning }
@@ -177,8 +202,8 @@ fn run(options: Options) -> u8 {
 }
 
 // Returns false if it couldn't, and says why. The report is worth having anyway.
-fn save(file: Path, subject: Subject) -> Bool {
-  history_file.save(file, subject) catch failure {
+fn save(file: Path, subject: Subject, looks: [Look], window: Span) -> Bool {
+  history_file.save(file, subject, looks, window) catch failure {
     why = match failure {
       io.Error(e) => "{e}"
       history_file.Unusable(e) => e.message

@@ -2,36 +2,119 @@
 // history.
 import bytes { Bytes }
 import crc
-import ./generations { Trust }
+import ./generations { Generation, Trust }
+import ./look { Look }
+import ./past { Past }
+import ./proc { Boot }
+import ./retention { Span }
 
 // What was measured. Looks that differ in any of these can't be compared.
 pub data Subject { folder: Text, pattern: Text, trust: Trust? }
 
-pub data Memory { subject: Subject }
+// `window` is that of the run that took the look.
+data Entry { look: Look, window: Span }
 
-data Saved { subject: Subject }
+// The entries are oldest first, and their times count from `boot`.
+pub type Memory { pub readonly subject: Subject, boot: Boot, entries: List<Entry> = [] }
+
+pub fn Memory.into_past(take self, take first: Look, window: Span) -> Past {
+  claim result.first_look() == first and result.window == window
+
+  var looks = List<Look>()
+  for entry in take @entries { looks.push(take entry.look) }
+  looks.push(first)
+  Past { looks, window }
+}
+
+// Adds a run's looks, and drops what's of no more use.
+pub fn Memory.add(edit self, looks: [Look], window: Span) {
+  // A run that overlapped this one may have saved later looks.
+  for each in looks { @entries.push(Entry { look: each, window }) }
+  @entries.sort_by(entry => entry.look.ended_at)
+
+  // A short window leaves what a longer one uses. Only the oldest go, since a gap could hide a move
+  // backward.
+  now = @entries.last()?.look.ended_at else return
+  expired = @entries.find_where(entry => now - entry.look.ended_at <= max(entry.window, window))
+    else panic("the newest look is within any window")
+  @entries.remove_range(0, expired)
+}
+
+// No process outlives a reboot, but the logs do, so the looks at them are dated by the wall clock.
+fn Memory.move_to(edit self, boot: Boot) {
+  is_same_boot = @boot.id == boot.id and @entries.all(entry => entry.look.ended_at <= boot.uptime)
+  if not is_same_boot {
+    for edit entry in @entries {
+      entry.look.readers.clear()
+      entry.look.ended_at = min(entry.look.ended_at + (@boot.began - boot.began), boot.uptime)
+    }
+  }
+
+  @boot = boot
+}
+
+data Saved { subject: Subject, boot: Boot, entries: List<SavedEntry> }
 Saved is Bytes { is_saved = true }
+
+// Between rotations only the newest logs change. So the look leaves out its oldest `shared`
+// generations, which are just as in the look before it.
+data SavedEntry { entry: Entry, shared: Size }
 
 pub type Refusal = not_a_history | damaged | made_for(Subject)
 
 // A file has this line, then a checksum, and then what's saved.
 pub const signature = "behind history\n"
 
-pub fn Memory.encode(self) -> List<u8> {
-  body = bytes.encode(Saved { subject: @subject })
+pub fn Memory.encode(take self) -> List<u8> {
+  var entries = List<SavedEntry>()
+  while @entries.pop() is some(entry) {
+    entries.push(without_shared(entry, @entries.last()?.look.history.generations[..] else []))
+  }
+
+  body = bytes.encode(Saved { subject: @subject, boot: @boot, entries: entries.reversed() })
   concat([signature, crc.crc32(0, body).be_bytes(), body])
 }
 
-// `contents` is none if the file is missing.
-pub fn decode(contents: [u8]?, subject: Subject) -> Memory {
+fn without_shared(take entry: Entry, previous: [Generation]) -> SavedEntry {
+  shared = previous.common_prefix(entry.look.history.generations).size
+  entry.look.history.generations = copy entry.look.history.generations[shared..]
+  SavedEntry { entry, shared }
+}
+
+// `contents` is none if the file is missing. `boot` has to be read after it.
+pub fn decode(contents: [u8]?, subject: Subject, boot: Boot) -> Memory {
   claim if succeeds { result.subject == subject }
 
-  file = contents else return Memory { subject }
+  file = contents else return Memory { subject, boot }
   signed = file.strip_prefix(signature) else fail Refusal.not_a_history
   checksum = signed.be32(0) else fail Refusal.damaged
   if checksum != crc.crc32(0, signed[4..]) { fail Refusal.damaged }
   saved = bytes.try_decode<Saved>(signed[4..]) else fail Refusal.damaged
   if saved.subject != subject { fail Refusal.made_for(saved.subject) }
 
-  Memory { subject: saved.subject }
+  var memory = Memory { subject, boot: saved.boot, entries: restore(saved.entries) }
+  memory.move_to(boot)
+  memory
+}
+
+fn restore(saved: [SavedEntry]) -> List<Entry> {
+  var entries = List<Entry>()
+  for each in saved {
+    previous = entries.last()?.look.history.generations[..] else []
+    var entry = copy each.entry
+    shared = previous.slice(0, each.shared) else fail Refusal.damaged
+    entry.look.history.generations = shared + each.entry.look.history.generations
+    if not is_possible(entry.look) { fail Refusal.damaged }
+    entries.push(entry)
+  }
+
+  entries
+}
+
+fn is_possible(seen: Look) -> Bool {
+  seen.readers.all(reader => {
+    :known(place, _) = reader.position else return true
+    place.earlier <= place.later_from <= seen.history.generations.size
+      and reader.seen_at <= seen.ended_at
+  })
 }

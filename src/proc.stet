@@ -22,6 +22,16 @@ pub type Uptime = Duration
 
 pub fn uptime() -> Uptime { 1us * (unix.Process.read_clock(:since_boot) / 1000) }
 
+// Process numbers and start times repeat after a reboot, but `id` doesn't. `began` is by the wall
+// clock, as it's set now.
+pub data Boot { id: Text, began: Moment, uptime: Uptime }
+
+pub fn boot() -> Boot {
+  id = io.read_text("/proc/sys/kernel/random/boot_id")
+  since = uptime()
+  Boot { id: id.trim(), began: Clock.now() - since, uptime: since }
+}
+
 pub fn identify(pid: Pid) -> Process {
   parse_stat(io.read("/proc/{pid}/stat").utf8_lossy()) else fail Malformed {}
 }
