@@ -22,6 +22,7 @@ pub data Findings {
   is_still_written: List<Bool>,  // it would be passed, but grew after its rotation
   readers: List<Progress>,
   has_schedule: Bool,
+  has_history: Bool,
 }
 
 pub fn of(past: Past, second: Look, schedule: Schedule, now: Moment) -> Findings {
@@ -83,7 +84,9 @@ pub fn of(past: Past, second: Look, schedule: Schedule, now: Moment) -> Findings
   claim result.has_schedule == (schedule.keep is not none or schedule.max_age is not none)
   claim every at, each in result.readers {
     first = past.first_look()
-    each.speed == pace.measure(first.history, first.readers[at], second.history, each.reader)
+    each.speed
+      == (past.speed_since_earlier_run(second, each.reader)
+        else pace.measure(first.history, first.readers[at], second.history, each.reader))
   }
 
   claim every each in result.readers {
@@ -112,7 +115,8 @@ pub fn of(past: Past, second: Look, schedule: Schedule, now: Moment) -> Findings
   time_left = schedule.time_left(second.history, now)
   readers = List.filled_by(second.readers.size, at => {
     reader = unless_replaced(first.readers[at], second.readers[at])
-    speed = pace.measure(first.history, first.readers[at], second.history, reader)
+    speed = past.speed_since_earlier_run(second, reader)
+      else pace.measure(first.history, first.readers[at], second.history, reader)
     Progress {
       reader,
       speed,
@@ -129,6 +133,7 @@ pub fn of(past: Past, second: Look, schedule: Schedule, now: Moment) -> Findings
     is_still_written: List.filled_by(generations.size, at => is_left[at] and has_grown[at]),
     readers,
     has_schedule: time_left is not none,
+    has_history: past.window is not none,
   }
 }
 

@@ -15,6 +15,11 @@ pub data Reader { pid: Pid, process: Process?, position: Position, seen_at: Upti
 // There's one reader for each process number that was named, in that order.
 pub data Look { history: History, readers: List<Reader>, ended_at: Uptime }
 
+pub fn Look.reader(self, pid: Pid) -> read Reader? { @readers.first_where(each => each.pid == pid) }
+
+// Its position is unknown, and not just because it's between logs.
+pub fn Reader.is_lost(self) -> Bool { @position is :unknown(why) and why != :no_log_open }
+
 pub type Failure = no_logs | keeps_changing | too_large
 
 type Sighting = seen(Process, List<OpenLog>) | missed(Unknown)

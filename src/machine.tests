@@ -80,6 +80,8 @@ pub fn rename(from: Path, to: Path) {
   })
 }
 
+pub fn close_log(pid: Int) { rename("/proc/{pid}/fd/3", "closed{pid}") }
+
 pub fn move_reader(pid: Int, name: Str, offset: Int) {
   rename("/proc/{pid}/fd/3", "closed")
   start_reader(pid, name, offset)

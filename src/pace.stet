@@ -5,7 +5,7 @@ import ./position { OpenLog, Place }
 
 pub type Elapsed = Duration where it > 0s
 
-// What happened between the looks. `growth` is negative if the backlog shrank.
+// What happened between two looks. `growth` is negative if the backlog shrank.
 pub data Pace { bytes_read: Int, growth: Int, elapsed: Elapsed } where bytes_read >= 0
 
 pub table Unmeasured | reason: Str {
@@ -60,6 +60,20 @@ pub fn measure(first: History, before: Reader, second: History, after: Reader) -
   // The clock counts whole microseconds, and the looks are at least a millisecond apart.
   elapsed = Elapsed.of(after.seen_at - before.seen_at) else panic("time passes between looks")
   :measured(Pace { bytes_read, growth: backlog - old_backlog, elapsed })
+}
+
+// Unlike a speed, this can often be told even if logs were lost or cut short meanwhile.
+pub fn has_gone_back(first: History, before: Reader, second: History, after: Reader) -> Bool {
+  (:known(from, _), :known(to, _)) = (before.position, after.position) else return false
+  if to.file.id == from.file.id { return to.offset < from.offset }
+
+  if position.place_of(second, OpenLog { id: from.file.id, offset: from.offset }) is some(start) {
+    return position.backlog_from(second.generations, start)
+      < position.backlog_from(second.generations, to)
+  }
+
+  first.generations[..from.earlier].any(each => each.file.id == to.file.id)
+    or (to.is_removed and to.file.modified < from.file.modified)
 }
 
 spec fn bytes_before(generations: [Generation], end: Int) -> Int {

@@ -47,6 +47,32 @@ test "a speed takes two positions, in order" {
   expect speed(open_log(2, 0), open_log(1, 999)) == :unmeasured(:went_back)
 }
 
+fn goes_back(from: OpenLog, to: OpenLog, later_logs: [LogFile] = four_logs()) -> Bool {
+  (first, second) = (generations.order(four_logs(), none), generations.order(later_logs, none))
+  before = Reader { pid: 1, process: none, position: position.locate(first, [from]), seen_at: 1h }
+  has_gone_back(first, before, second, Reader { ..before, position: position.locate(second, [to]) })
+}
+
+type Inode = Int where 1 <= it <= 4
+type Offset = Int where 0 <= it <= 4
+
+test "a reader has gone back just when that's why it has no speed, if no log has changed" (
+  from: (Inode, Offset),
+  to: (Inode, Offset),
+) {
+  (before, after) = (open_log(from.0, from.1), open_log(to.0, to.1))
+  expect goes_back(before, after) == (speed(before, after) == :unmeasured(:went_back))
+}
+
+test "a move backward is noticed even if logs have changed" {
+  [oldest, older, newer, live] = four_logs() else panic("there are four")
+  expect goes_back(open_log(4, 4), open_log(4, 1), [oldest, older, newer, log("a", 4, 1, 0s)])
+  expect goes_back(open_log(2, 0), open_log(1, 5), [oldest, newer, live])
+  expect goes_back(removed_log(newer, 0), removed_log(oldest, 5), [older, live])
+  expect not goes_back(open_log(2, 9), open_log(3, 0), [oldest, newer, live])
+  expect not goes_back(open_log(4, 4), open_log(1, 0), rotated())
+}
+
 fn trend_of(bytes_read: Size, growth: Int, backlog: Int) -> Trend {
   Pace { bytes_read, growth, elapsed: 5s }.trend(backlog)
 }

@@ -15,7 +15,7 @@ pub fn text(findings: Findings) -> Text {
     if needs_warning(findings, each) { result.contains(warning_for(each.reader.pid)) }
   }
 
-  [generation_table(findings), reader_table(findings.readers), summary(findings)].join("\n")
+  [generation_table(findings), reader_table(findings), summary(findings)].join("\n")
 }
 
 spec fn needs_warning(found: Findings, progress: Progress) -> Bool {
@@ -49,28 +49,41 @@ fn generation_table(findings: Findings) -> Text {
   unicode.format_table(rows, [:left, :right])
 }
 
-fn reader_table(readers: [Progress]) -> Text {
-  var rows: List<List<Text>> = [["PID", "NAME", "FILE", "OFFSET", "BACKLOG", "BYTES/S", "STATUS"]]
-  for each in readers {
+fn reader_table(findings: Findings) -> Text {
+  var rows: List<List<Text>> = [
+    ["PID", "NAME", "FILE", "OFFSET", "BACKLOG", "BYTES/S", "OVER", "STATUS"],
+  ]
+  for each in findings.readers {
     var row: List<Text> = ["{each.reader.pid}", each.reader.process?.name else "?"]
     match each.reader.position {
       :known(place, backlog) => {
         row.extend([file_name(place), "{place.offset}", "{backlog}"])
         row.append(speed_cells(each.speed, backlog))
       }
-      :unknown(why) => row.extend(["?", "?", "?", "?", "position unknown: {why.reason}"])
+      :unknown(why) => row.extend(["?", "?", "?", "?", "?", "position unknown: {why.reason}"])
     }
 
     rows.push(row)
   }
 
+  if findings.has_history {
+    return unicode.format_table(rows, [:left, :left, :left, :right, :right, :right, :right])
+  }
+
+  // Without a history, every speed is measured over the interval.
+  over = rows[0].find("OVER") else panic("it's in the heading")
+  for edit row in rows { _ = row.remove(over) }
   unicode.format_table(rows, [:left, :left, :left, :right, :right, :right])
 }
 
 fn speed_cells(speed: Speed, backlog: Int) -> List<Text> {
   match speed {
-    :measured(pace) => [rate(pace, pace.bytes_read), trend_text(pace, backlog)]
-    :unmeasured(why) => ["?", "speed unknown: {why.reason}"]
+    :measured(pace) => [
+      rate(pace, pace.bytes_read),
+      span(pace.elapsed.float_seconds()),
+      trend_text(pace, backlog),
+    ]
+    :unmeasured(why) => ["?", "?", "speed unknown: {why.reason}"]
   }
 }
 
