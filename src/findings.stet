@@ -5,12 +5,13 @@ import ./look { Look, Reader }
 import ./names
 import ./pace { Speed }
 import ./passed
-import ./past { Past }
+import ./past { LastSeen, Past }
 import ./position { Unknown }
 import ./retention { Risk, Schedule }
 
 pub data Progress {
   reader: Reader,
+  last_seen: LastSeen?,  // only for a reader that has no log open
   speed: Speed,
   risks: List<Risk>?,          // none if there's no schedule, position or speed to forecast from
   is_behind_compressed: Bool,  // it may have more to read than its backlog says
@@ -43,7 +44,9 @@ pub fn of(past: Past, second: Look, schedule: Schedule, now: Moment) -> Findings
   // Every reader that was looked at has a say in what's passed.
   claim every at, is_passed in result.is_passed {
     if is_passed {
-      every reader in second.readers { is_surely_beyond(reader, at) }
+      every reader in second.readers {
+        is_surely_beyond(reader, at) or past.last_saw_beyond(second, reader, at)
+      }
     }
   }
 
@@ -62,7 +65,7 @@ pub fn of(past: Past, second: Look, schedule: Schedule, now: Moment) -> Findings
   // Any other is, once every reader that's reported is surely beyond it.
   claim result.is_passed.size == result.generations.size
   claim every at in 0..result.generations.size {
-    if is_left_by_all(result, at) and not was_seen_growing(past, second, at) {
+    if is_left_by_all(result, past, second, at) and not was_seen_growing(past, second, at) {
       result.is_passed[at]
     }
   }
@@ -70,7 +73,8 @@ pub fn of(past: Past, second: Look, schedule: Schedule, now: Moment) -> Findings
   // A generation is said to be still being written just when that's all that keeps it from passing.
   claim result.is_still_written.size == result.generations.size
   claim every at, is_still_written in result.is_still_written {
-    is_still_written == (is_left_by_all(result, at) and was_seen_growing(past, second, at))
+    is_still_written
+      == (is_left_by_all(result, past, second, at) and was_seen_growing(past, second, at))
   }
 
   // Nothing is passed if a process that's there now isn't known to be the one that was there first.
@@ -119,13 +123,16 @@ pub fn of(past: Past, second: Look, schedule: Schedule, now: Moment) -> Findings
       else pace.measure(first.history, first.readers[at], second.history, reader)
     Progress {
       reader,
+      last_seen: past.last_seen(second, reader),
       speed,
       risks: forecast(generations, time_left, reader, speed),
       is_behind_compressed: is_behind_compressed(generations, reader),
     }
   })
 
-  is_left = passed.find(generations, readers.map(each => each.reader.position))
+  positions = readers.filter(each => each.last_seen is none).map(each => each.reader.position)
+  recalled = readers.filter_map(each => copy each.last_seen?.is_beyond)
+  is_left = passed.find(generations, positions, recalled)
   has_grown = seen_growing(past, second)
   Findings {
     generations,
@@ -174,11 +181,13 @@ fn grown_after_rotation(first: History, second: History) -> List<Bool> {
   second.generations.map(each => sizes.get(each.file.id) is some(size) and size < each.file.size)
 }
 
-spec fn is_left_by_all(found: Findings, at: Int) -> Bool {
+spec fn is_left_by_all(found: Findings, past: Past, second: Look, at: Int) -> Bool {
   0 <= at < found.generations.size - 1
     and found.generations[at].doubt is none
     and not found.readers.is_empty()
-    and every each in found.readers { is_surely_beyond(each.reader, at) }
+    and every each in found.readers {
+      is_surely_beyond(each.reader, at) or past.last_saw_beyond(second, each.reader, at)
+    }
 }
 
 pub spec fn is_surely_beyond(reader: Reader, at: Int) -> Bool {

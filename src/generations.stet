@@ -417,6 +417,19 @@ pub fn History.newest_rotated(self) -> Generation? {
   rotated
 }
 
+// A removed log's inode is soon given to another file, such as a new live log or a compressed copy.
+// So one that has changed is only the same log if writing and rotating could have made it so.
+pub fn Generation.could_become(self, later: Generation) -> Bool {
+  (was, now) = (@file, later.file)
+  if now.id != was.id { return false }
+  if now.size == was.size and now.modified == was.modified { return true }
+
+  is_newer = @rank is some(own) and (later.is_live or (later.rank is some(rank) and rank > own))
+  not is_newer
+    and names.is_compressed(now.name) == names.is_compressed(was.name)
+    and (now.size >= was.size or now.name == was.name)
+}
+
 fn Generation.is_named(self) -> Bool { @rank is not none or @is_live }
 
 spec fn is_named_before(a: Generation, b: Generation) -> Bool {

@@ -18,7 +18,9 @@ pub data Look { history: History, readers: List<Reader>, ended_at: Uptime }
 pub fn Look.reader(self, pid: Pid) -> read Reader? { @readers.first_where(each => each.pid == pid) }
 
 // Its position is unknown, and not just because it's between logs.
-pub fn Reader.is_lost(self) -> Bool { @position is :unknown(why) and why != :no_log_open }
+pub fn Reader.is_lost(self) -> Bool {
+  @position is :unknown(why) and (why != :no_log_open or @process?.has_ended == true)
+}
 
 pub type Failure = no_logs | keeps_changing | too_large
 

@@ -5,7 +5,7 @@ import cli
 import io
 import system
 import tasks
-import ./findings
+import ./findings { Findings }
 import ./generations { Trust }
 import ./history_file
 import ./look { Look }
@@ -91,7 +91,7 @@ fn run(options: Options) -> u8 {
   }
 
   // Nothing is passed unless every process that was named kept its number from the first look to
-  // the second, and was then surely beyond it.
+  // the second, and was then surely beyond it, or had no log open and was last seen beyond it.
   claim every findings.of(past, second, _, _) returned found {
     first = past.first_look()
     every at, is_passed in found.is_passed {
@@ -100,7 +100,7 @@ fn run(options: Options) -> u8 {
           reader.pid == pid
             and first.readers[i].pid == pid
             and findings.is_same_process(first.readers[i], reader)
-            and findings.is_surely_beyond(reader, at)
+            and (findings.is_surely_beyond(reader, at) or past.last_saw_beyond(second, reader, at))
         }
       }
     }
@@ -194,11 +194,16 @@ fn run(options: Options) -> u8 {
   found = findings.of(past, second, schedule, Clock.now())
   is_unsaved = options.history is some(file)
     and subject is some(measured)
-    and not save(file.path(), measured, [past.first_look(), second], window)
+    and not save(file.path(), measured, looks_to_save(past, second, found), window)
 
   io.write_stdout(report.text(found))
   if found.has_warning() { return retention_warning }
   if found.is_anything_unknown() or is_unsaved { something_is_unknown } else { all_is_well }
+}
+
+// A reader that may have been replaced is remembered as it's reported, with no position.
+fn looks_to_save(past: Past, second: Look, found: Findings) -> List<Look> {
+  [past.first_look(), Look { ..second, readers: found.readers.map(each => each.reader) }]
 }
 
 // Returns false if it couldn't, and says why. The report is worth having anyway.

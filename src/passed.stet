@@ -2,15 +2,22 @@
 import ./generations { Generation }
 import ./position { Position }
 
-// Returns, for each generation, whether it's passed. There's a position for each named reader.
-pub fn find(generations: [Generation], positions: [Position]) -> List<Bool> {
+// Returns, for each generation, whether it's passed. Each named reader has either a position, or
+// a list in `recalled` that says which generations it was last seen beyond.
+pub fn find(
+  generations: [Generation],
+  positions: [Position],
+  recalled: [List<Bool>] = [],
+) -> List<Bool> {
+  require recalled.all(is_beyond => is_beyond.size == generations.size)
   claim result.size == generations.size
 
   // A generation is passed only when every reader was seen beyond it.
   claim every at, is_passed in result {
     if is_passed {
-      not positions.is_empty()
-        and every each in positions { each is :known(place, _) and at < place.earlier }
+      positions.size + recalled.size > 0
+        and (every each in positions { each is :known(place, _) and at < place.earlier })
+        and every is_beyond in recalled { is_beyond[at] }
     }
   }
 
@@ -26,16 +33,23 @@ pub fn find(generations: [Generation], positions: [Position]) -> List<Bool> {
 
   // Any other generation is passed once every reader is surely beyond it.
   claim every at in 0..generations.size - 1 {
-    if generations[at].doubt is none and not positions.is_empty() and every each in positions {
-      each is :known(place, _) and place.is_sure and at < place.earlier
-    } {
+    if generations[at].doubt is none
+        and positions.size + recalled.size > 0
+        and (every is_beyond in recalled { is_beyond[at] })
+        and every each in positions {
+          each is :known(place, _) and place.is_sure and at < place.earlier
+        } {
       result[at]
     }
   }
 
-  slowest = positions.map(each => count_surely_passed(each)).min() else 0
+  if positions.is_empty() and recalled.is_empty() { return List.filled(generations.size, false) }
+
+  slowest = positions.map(each => count_surely_passed(each)).min() else generations.size
   end = min(slowest, generations.size - 1)
-  List.filled_by(generations.size, at => at < end and generations[at].doubt is none)
+  List.filled_by(generations.size, at => {
+    at < end and generations[at].doubt is none and recalled.all(is_beyond => is_beyond[at])
+  })
 }
 
 // A reader whose own file can't be placed for sure isn't known to be beyond anything.

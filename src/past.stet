@@ -1,7 +1,9 @@
 // The looks that came before a run's second one, and which of them count.
 import ./findings { is_same_process }
+import ./generations { Generation }
 import ./look { Look, Reader }
 import ./pace { Speed }
+import ./position { Place }
 import ./retention { Span }
 
 // The looks are oldest first, and the last is this run's first. Without a history it's the only
@@ -29,17 +31,20 @@ pub fn Past.is_recent(self, at: Size, second: Look) -> Bool {
 pub data Sighting { when: Size, reader: Reader }
 
 // The look placed this very process, and none since has found its position unknown for any reason
-// but that it had no log open.
+// but that it was between logs.
 pub spec fn Past.remembers(self, sighting: Sighting, reader: Reader) -> Bool {
   seen = @looks.get(sighting.when) else return false
   seen.reader(reader.pid) == sighting.reader
     and sighting.reader.position is :known(_, _)
     and every when in sighting.when..@looks.size {
       if @looks[when].reader(reader.pid) is some(was) {
-        is_same_process(was, reader)
-          and (was.position is :known(_, _) or was.position == :unknown(:no_log_open))
+        is_same_process(was, reader) and (was.position is :known(_, _) or is_between_logs(was))
       }
     }
+}
+
+pub spec fn is_between_logs(reader: Reader) -> Bool {
+  reader.position == :unknown(:no_log_open) and reader.process is some(own) and not own.has_ended
 }
 
 // They're oldest first.
@@ -112,4 +117,69 @@ fn Past.went_back_after(self, seen: [Sighting], at: Size, second: Look, reader: 
   (history, was) = (@looks[seen[at].when].history, seen[at].reader)
   next = seen.get(at + 1) else return pace.has_gone_back(history, was, second.history, reader)
   pace.has_gone_back(history, was, @looks[next.when].history, next.reader)
+}
+
+// What counts of the latest sighting of a reader that has no log open.
+pub data LastSeen {
+  log: Text?,  // the present name of the log that it was in, unless that has been removed
+  ago: Duration,
+  is_sure: Bool,
+  is_beyond: List<Bool>,  // for each generation at the second look
+}
+
+pub fn Past.last_seen(self, second: Look, reader: Reader) -> LastSeen? {
+  claim if result is some(found) {
+    is_between_logs(reader) and found.is_beyond.size == second.history.generations.size
+  }
+
+  claim every at in 0..second.history.generations.size {
+    (result is some(found) and found.is_beyond[at]) == @last_saw_beyond(second, reader, at)
+  }
+
+  if @window is none or reader.position is :known(_, _) or reader.is_lost() { return none }
+  sightings = @sightings_of(reader)
+  latest = try sightings.last()
+  :known(place, _) = latest.reader.position else panic("a sighting has a place")
+  (then, now) = (@looks[latest.when].history, second.history)
+  LastSeen {
+    log: place.log_now(then, now)?.file.name,
+    ago: reader.seen_at - latest.reader.seen_at,
+    is_sure: place.is_sure,
+    is_beyond: still_behind(place, then.generations, now.generations),
+  }
+}
+
+// Says of each generation now whether it was surely before the place then, and is unchanged.
+fn still_behind(place: Place, then: [Generation], now: [Generation]) -> List<Bool> {
+  claim result.size == now.size
+  claim every at, each in now { result[at] == was_behind(each, place, then) }
+
+  behind = then[..place.earlier].filter(each => each.doubt is none)
+  stamps = Set.of(behind.map(each => (each.file.id, each.file.size, each.file.modified)))
+  now.map(each => place.is_sure and stamps.has((each.file.id, each.file.size, each.file.modified)))
+}
+
+// With a history, a reader that has no log open is beyond a generation if the latest look that
+// placed it saw it surely beyond that very file, with the size and time that it has now.
+pub spec fn Past.last_saw_beyond(self, second: Look, reader: Reader, at: Int) -> Bool {
+  generation = second.history.generations.get(at) else return false
+  @window is not none and is_between_logs(reader) and any when, seen in @looks {
+    seen.reader(reader.pid) is some(was)
+      and was.position is :known(place, _)
+      and @remembers(Sighting { when, reader: was }, reader)
+      and was_behind(generation, place, seen.history.generations)
+      and every later in when + 1..@looks.size {
+        not (@looks[later].reader(reader.pid) is some(other) and other.position is :known(_, _))
+      }
+  }
+}
+
+spec fn was_behind(generation: Generation, place: Place, then: [Generation]) -> Bool {
+  place.is_sure and any at, was in then {
+    at < place.earlier
+      and was.doubt is none
+      and was.file.id == generation.file.id
+      and was.file.size == generation.file.size
+      and was.file.modified == generation.file.modified
+  }
 }

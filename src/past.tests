@@ -1,5 +1,5 @@
 // These tests run the real main on a simulated machine, several times with one history.
-import server/scenarios { CommandResult, move_clock }
+import server/scenarios { CommandResult, main_host, move_clock, write_file }
 import ./machine {
   close_log, rename, seek, start_process, line_of, rotate, run_at, set_boot, start_reader,
   with_position_logs, write_log,
@@ -158,5 +158,126 @@ test "no speed comes from another process, another boot or a forgotten sighting"
 
     seek(4711, 60_000)
     expect cells(run_at(10m)) == "pos.log.4 60000 390000 0 5 s not gaining: it read nothing"
+  })
+}
+
+const no_log = "? ? ? ? ? position unknown: it has no log open"
+
+// The first run finds the reader in pos.log.2, and it then closes that log.
+fn with_idle_reader(scene: fn()) {
+  with_position_logs(() => {
+    start_reader(4711, "pos.log.2", 10)
+    _ = run_at(0m)
+    close_log(4711)
+    scene()
+  })
+}
+
+fn passed_logs(result: CommandResult) -> Text {
+  rows = result.stdout.lines().filter(line => line.ends_with("Z  passed"))
+  rows.map(row => "{row.cut(' ').0}").join(" ")
+}
+
+test "a reader with no log open is beyond what it was last seen beyond" with scenarios {
+  with_idle_reader(() => {
+    result = run_at(12m)
+    expect cells(result) == "{no_log}; last seen in pos.log.2, 12 min ago" and result.exit_code == 3
+    expect result.stdout.ends_with(
+      "\nPassed by every reader: 2 generations, 200,000 bytes.\nRetention couldn't be checked for 4711.\n"
+    )
+  })
+}
+
+test "that goes by the files, and not by their names" with scenarios {
+  with_idle_reader(() => {
+    rotate(5, "pos.log")
+    result = run_at(12m)
+    expect cells(result) == "{no_log}; last seen in pos.log.3, 12 min ago"
+    expect passed_logs(result) == "pos.log.5 pos.log.4"
+  })
+}
+
+test "a log that has been compressed, replaced or changed since isn't passed" with scenarios {
+  with_idle_reader(() => {
+    (name, size, age) = each(
+      ("pos.log.4.gz", 1000, 210m),
+      ("pos.log.4", 100_000, 210m),
+      ("", 100_000, 200m),
+      ("", 99_999, 210m),
+    )
+    if name != "" { rename("logs/pos.log.4", "gone") }
+    write_log(if name == "" { "pos.log.4" } else { name }, size, age)
+    expect passed_logs(run_at(12m)) == "pos.log.3"
+  })
+}
+
+test "a reader that has ended, or lost its number, was never seen" with scenarios {
+  with_idle_reader(() => {
+    match each(1, 2, 3, 4) {
+      1 => rename("/proc/4711", "ended")
+      2 => write_file("/proc/4711/stat", "4711 (importer) Z{" 0".repeat(18)} 1 0\n")
+      3 => start_process(4711, started: 2)
+      else => set_boot("second")
+    }
+
+    result = run_at(12m)
+    expect passed_logs(result) == "" and not result.stdout.contains("last seen")
+    expect line_of(result, "Nothing").ends_with("the position of 4711 is unknown.")
+  })
+}
+
+test "a position that's unknown for another reason forgets the earlier sightings" with scenarios {
+  with_idle_reader(() => {
+    main_host().edit_disk(disk => { disk.denied = ["/proc/4711/fd"] })
+    expect passed_logs(run_at(5m)) == ""
+    main_host().edit_disk(disk => { disk.denied = [] })
+    result = run_at(each(12m, 2h))
+    expect cells(result) == no_log and passed_logs(result) == ""
+  })
+}
+
+test "only the latest sighting counts, and one in doubt passes nothing" with scenarios {
+  with_idle_reader(() => {
+    (name, passed) = each(("pos.log.3", "pos.log.4"), ("notes", ""))
+    write_log("notes", 5, 0s)
+    start_reader(4711, name, 0)
+    _ = run_at(5m)
+    close_log(4711)
+    result = run_at(12m)
+    expect cells(result) == "{no_log}; last seen in {name}, 7 min ago"
+    expect passed_logs(result) == passed
+    expect result.stdout.contains("Nothing is listed as passed") == (passed == "")
+  })
+}
+
+test "the first look is a sighting too, but only with a history" with scenarios {
+  with_position_logs(() => {
+    start_reader(4711, "pos.log.2", 10)
+    (options, status, passed) = each(
+      ("--history seen", "no log open; last seen in pos.log.2, 5 s ago", "pos.log.4 pos.log.3"),
+      ("", "no log open", ""),
+    )
+    result = machine.run_during("{options} logs 4711", () => close_log(4711))
+    expect cells(result).ends_with(status) and passed_logs(result) == passed
+  })
+}
+
+test "the other readers and the other rules still have a say" with scenarios {
+  with_idle_reader(() => {
+    start_reader(12, "pos.log.3", 0)
+    expect passed_logs(run_at(5m, "4711 12")) == "pos.log.4"
+    expect passed_logs(run_at(6m, "4711 13")) == ""
+    write_log("pos.log.3", 100_000, 300m)
+    expect passed_logs(run_at(7m)) == ""
+  })
+}
+
+test "a reader may have been last seen in a log that has been removed" with scenarios {
+  with_idle_reader(() => {
+    // The last two stand for new files that have been given its inode.
+    new_name = each(".hidden", "pos.log.2.gz", "pos.log")
+    rename("logs/pos.log.2", "logs/{new_name}")
+    write_log(new_name, 200_000, 90m)
+    expect cells(run_at(12m)) == "{no_log}; last seen in a removed log, 12 min ago"
   })
 }

@@ -317,6 +317,13 @@ fn Place.is_removed_after(self, place: Place) -> Bool {
   @is_removed and @earlier == @later_from and @file.id != place.file.id and not @is_before(place)
 }
 
+// The generation that the place's log has become, if it's still in the folder.
+pub fn Place.log_now(self, then: History, now: History) -> read Generation? {
+  if @is_removed { return none }
+  was = then.generations[@earlier]
+  now.generations.first_where(each => was.could_become(each))
+}
+
 fn Place.file_order(self) -> (Int, Int, Int) { (@earlier, @later_from, @file.modified.micros()) }
 fn Place.is_before(self, other: Place) -> Bool { @file_order() < other.file_order() }
 

@@ -11,8 +11,9 @@ import ./position { OpenLog }
 
 pub type Pid = Int where 1 <= it <= 4_194_304, "has to be a process number"
 
-// Process numbers are reused, so `started` tells one process from a later one with its number.
-pub data Process { name: Text, started: Int }
+// Process numbers are reused, so `started` tells one process from a later one with its number. One
+// that has ended keeps its number until its parent waits for it.
+pub data Process { name: Text, started: Int, has_ended: Bool = false }
 
 pub data Malformed {}
 
@@ -40,8 +41,9 @@ pub fn identify(pid: Pid) -> Process {
 fn parse_stat(stat: Str) -> Process? {
   (_, after_pid) = stat.cut('(')
   (name, fields) = (try after_pid).cut_last(')')
-  started = try (try fields).words().get(19)
-  Process { name, started: try started.to_int() }
+  words = (try fields).words().list()
+  started = try words.get(19)
+  Process { name, started: try started.to_int(), has_ended: words[0] == "Z" or words[0] == "X" }
 }
 
 // What to look for among a process's descriptors.

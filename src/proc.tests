@@ -3,10 +3,11 @@ import ./samples { log }
 const fields = "S 1 1 1 0 -1 4194304 143 0 1 0 0 0 0 0 20 0 1 0 33540 2990080 400\n"
 
 test parse_stat {
-  "12 (importer) {fields}"  => Process { name: "importer", started: 33540 }
-  "12 (a) S 1 (b) {fields}" => Process { name: "a) S 1 (b", started: 33540 }
-  "12 (importer) S 1"       => none
-  ""                        => none
+  "12 (importer) {fields}"   => Process { name: "importer", started: 33540, has_ended: false }
+  "12 (a) S 1 (b) {fields}"  => Process { name: "a) S 1 (b", started: 33540, has_ended: false }
+  "12 (gone) Z{fields[1..]}" => Process { name: "gone", started: 33540, has_ended: true }
+  "12 (importer) S 1"        => none
+  ""                         => none
 }
 
 test parse_info {

@@ -5,7 +5,8 @@ import unicode
 import ./findings { Findings, Progress, is_warned }
 import ./names
 import ./pace { Pace, Speed }
-import ./position { Place }
+import ./past { LastSeen }
+import ./position { Place, Unknown }
 
 const all_clear = "At these speeds, every reader reaches these generations before retention does."
 
@@ -60,7 +61,7 @@ fn reader_table(findings: Findings) -> Text {
         row.extend([file_name(place), "{place.offset}", "{backlog}"])
         row.append(speed_cells(each.speed, backlog))
       }
-      :unknown(why) => row.extend(["?", "?", "?", "?", "?", "position unknown: {why.reason}"])
+      :unknown(why) => row.extend(["?", "?", "?", "?", "?", unknown_text(why, each.last_seen)])
     }
 
     rows.push(row)
@@ -74,6 +75,12 @@ fn reader_table(findings: Findings) -> Text {
   over = rows[0].find("OVER") else panic("it's in the heading")
   for edit row in rows { _ = row.remove(over) }
   unicode.format_table(rows, [:left, :left, :left, :right, :right, :right])
+}
+
+fn unknown_text(why: Unknown, last_seen: LastSeen?) -> Text {
+  status = "position unknown: {why.reason}"
+  seen = last_seen else return status
+  "{status}; last seen in {seen.log else "a removed log"}, {span(seen.ago.float_seconds())} ago"
 }
 
 fn speed_cells(speed: Speed, backlog: Int) -> List<Text> {
@@ -127,6 +134,7 @@ fn summary(findings: Findings) -> Text {
 
 fn passed_line(findings: Findings) -> Text {
   for each in findings.readers {
+    if each.last_seen is some(seen) and seen.is_sure { continue }
     reader = each.reader
     :known(place, _) = reader.position
       else return "Nothing is listed as passed, since the position of {reader.pid} is unknown."
