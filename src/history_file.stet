@@ -32,6 +32,8 @@ pub fn save(file: Path, subject: Subject, looks: [Look], window: Span) {
   io.update(file, wait: max_wait, contents => {
     var remembered = decode(file, contents, subject)
     remembered.add(looks, window)
+    ended = remembered.processes().filter(((pid, started)) => proc.has_ended(pid, started))
+    remembered.prune(window, ended)
     remembered.encode()
   })
 }

@@ -1,8 +1,13 @@
 // These tests run the real main on a simulated machine.
 import file_details
 import system
-import server/scenarios { CommandResult, main_host, read_file_bytes, run_command, write_file }
-import ./machine { expect_refusal, start_reader, with_machine, write_log }
+import server/scenarios {
+  CommandResult, main_host, read_file_bytes, run_command, start_command, wait, write_file,
+}
+import ./machine {
+  close_log, expect_refusal, line_of, rename, run_at, start_reader, with_machine,
+  with_position_logs, write_log,
+}
 
 test "the history is created if it's missing, and only if it's asked for" with scenarios {
   with_machine(() => {
@@ -136,5 +141,62 @@ test "a window has to be positive, and needs a history" with scenarios {
   with_machine(() => {
     expect_refusal("--window 10m", "--history")
     expect_refusal("--history seen --window={each("0s", "-1m")}", "--window")
+  })
+}
+
+fn saved_size() -> Int { (read_file_bytes("seen") else panic("it was saved")).size }
+
+test "the history stops growing, and lets go of readers that have ended" with scenarios {
+  with_position_logs(() => {
+    var sizes = List<Int>()
+    for run in 1..=30 {
+      pid = 100 + run
+      start_reader(pid, "pos.log.2", 0)
+      _ = run_at(2h + 10m * run, "{pid}")
+      rename("/proc/{pid}", "ended{pid}")
+      sizes.push(saved_size())
+    }
+
+    expect sizes[29] == sizes[9] and sizes[0] < sizes[9]
+  })
+}
+
+test "runs that overlap each add what they saw" with scenarios {
+  with_position_logs(() => {
+    for pid in 11..=14 { start_reader(pid, "pos.log.2", 0) }
+    runs = [(11, "9s"), (12, "1s"), (13, "1s"), (14, "4s")].map(((pid, interval)) => {
+      start_command("--history seen --interval {interval} logs {pid}")
+    })
+
+    for run in runs { expect run.wait_for_exit(1m) == 0 }
+    for pid in 11..=14 { close_log(pid) }
+    expect run_at(5m, "11 12 13 14").stdout.count("last seen in pos.log.2") == 4
+  })
+}
+
+test "a slow run doesn't bring back a sighting that a later one replaced" with scenarios {
+  with_position_logs(() => {
+    start_reader(11, "pos.log", 0)
+    slow = start_command("--history seen --interval 1m logs 11")
+    wait(1s)
+    machine.move_reader(11, "pos.log.4", 0)
+    _ = run_command("--history seen logs 11")
+    close_log(11)
+    expect slow.wait_for_exit(1h) == 3
+    expect line_of(run_at(5m, "11"), "11").ends_with("last seen in pos.log.4, 5 min ago")
+  })
+}
+
+test "a kill, a power cut or a failing disk leaves a history that can be used" with scenarios {
+  with_position_logs(() => {
+    start_reader(11, "pos.log.2", 0)
+    if each(true, false) { _ = run_at(0m, "11") }
+    simulate(() => { _ = run_command("--history seen logs 11") })
+
+    // A power cut can undo the simulated reader's descriptor, so this takes a new one.
+    start_reader(12, "pos.log.2", 0)
+    result = run_command("--history seen logs 12")
+    expect result.exit_code == 0 and result.stderr == ""
+    expect machine.files().keys().filter(name => name.contains("seen")) == ["seen"]
   })
 }

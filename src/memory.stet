@@ -2,10 +2,11 @@
 // history.
 import bytes { Bytes }
 import crc
-import ./generations { Generation, Trust }
-import ./look { Look }
+import ./generations { Generation, History, Trust }
+import ./look { Look, Reader }
 import ./past { Past }
-import ./proc { Boot }
+import ./position { Place }
+import ./proc { Boot, Pid }
 import ./retention { Span }
 
 // What was measured. Looks that differ in any of these can't be compared.
@@ -26,18 +27,60 @@ pub fn Memory.into_past(take self, take first: Look, window: Span) -> Past {
   Past { looks, window }
 }
 
-// Adds a run's looks, and drops what's of no more use.
 pub fn Memory.add(edit self, looks: [Look], window: Span) {
-  // A run that overlapped this one may have saved later looks.
   for each in looks { @entries.push(Entry { look: each, window }) }
+
+  // A run that overlapped this one may have saved later looks.
   @entries.sort_by(entry => entry.look.ended_at)
+}
+
+// A process's number, and when it started.
+pub type ProcessId = (Pid, Int)
+
+pub fn Memory.processes(self) -> Set<ProcessId> {
+  Set.of(@entries.flat_map(entry => entry.look.readers.filter_map(reader => id_of(reader))))
+}
+
+fn id_of(reader: Reader) -> ProcessId? { (reader.pid, try reader.process?.started) }
+
+// Keeps the looks within the window, and before that only each living reader's latest sighting.
+pub fn Memory.prune(edit self, window: Span, ended: Set<ProcessId>) {
+  newest = @entries.last()?.look else return
 
   // A short window leaves what a longer one uses. Only the oldest go, since a gap could hide a move
   // backward.
-  now = @entries.last()?.look.ended_at else return
-  expired = @entries.find_where(entry => now - entry.look.ended_at <= max(entry.window, window))
-    else panic("the newest look is within any window")
-  @entries.remove_range(0, expired)
+  expired = @entries.find_where(entry => {
+    newest.ended_at - entry.look.ended_at <= max(entry.window, window)
+  }) else panic("the newest look is within any window")
+
+  var settled = Set<Pid>()
+  for at, edit entry in reverse @entries {
+    var kept = List<Reader>()
+    for reader in entry.look.readers {
+      has_ended = id_of(reader) is some(id) and ended.has(id)
+      if has_ended or (reader.position is :unknown(_) and not reader.is_lost()) { continue }
+
+      is_latest = settled.add(reader.pid) and not reader.is_lost()
+      if is_latest {
+        kept.push(noting_removal(reader, entry.look.history, newest.history))
+      } else if at >= expired {
+        kept.push(reader)
+      }
+    }
+
+    entry.look.readers = kept
+  }
+
+  recent = @entries.split_off(expired)
+  @entries.retain(entry => not entry.look.readers.is_empty())
+  @entries.append(recent)
+}
+
+// Later on, a new log that had been given the removed one's inode could pass for it.
+fn noting_removal(reader: Reader, then: History, now: History) -> Reader {
+  :known(place, backlog) = reader.position else return reader
+  if place.log_now(then, now) is not none { return reader }
+  Reader { ..reader, position: :known(Place { ..place, is_removed: true }, backlog) }
 }
 
 // No process outlives a reboot, but the logs do, so the looks at them are dated by the wall clock.

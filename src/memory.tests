@@ -11,7 +11,11 @@ fn look_at(ended_at: Duration, logs: [LogFile] = four_logs()) -> Look {
 // Each run takes one look, at that time and with that window.
 fn after_runs(runs: [(Duration, Span)]) -> Memory {
   var memory = Memory { subject: subject(), boot: boot() }
-  for (time, window) in runs { memory.add([look_at(time)], window) }
+  for (time, window) in runs {
+    memory.add([look_at(time)], window)
+    memory.prune(window, Set())
+  }
+
   memory
 }
 

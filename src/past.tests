@@ -281,3 +281,24 @@ test "a reader may have been last seen in a log that has been removed" with scen
     expect cells(run_at(12m)) == "{no_log}; last seen in a removed log, 12 min ago"
   })
 }
+
+test "the latest sighting counts however long ago, whoever was named meanwhile" with scenarios {
+  with_idle_reader(() => {
+    start_reader(12, "pos.log", 0)
+    expect passed_logs(run_at(1h, "12")) == "pos.log.4 pos.log.3 pos.log.2 pos.log.1"
+    _ = run_at(2h)
+    result = run_at(5h)
+    expect cells(result) == "{no_log}; last seen in pos.log.2, 5.0 h ago"
+    expect passed_logs(result) == "pos.log.4 pos.log.3"
+  })
+}
+
+test "a log that a run has missed stays removed, whatever takes its inode" with scenarios {
+  with_idle_reader(() => {
+    rename("logs/pos.log.2", "inode")
+    _ = run_at(1h)
+    rename("inode", "logs/pos.log.2")
+    write_log("pos.log.2", 200_000, 90m)
+    expect cells(run_at(3h)) == "{no_log}; last seen in a removed log, 3.0 h ago"
+  })
+}

@@ -37,6 +37,12 @@ pub fn identify(pid: Pid) -> Process {
   parse_stat(io.read("/proc/{pid}/stat").utf8_lossy()) else fail Malformed {}
 }
 
+// A process that can't be looked at may well be running.
+pub fn has_ended(pid: Pid, started: Int) -> Bool {
+  process = identify(pid) catch failure { return failure is io.Error { reason: :missing, .. } }
+  process.has_ended or process.started != started
+}
+
 // The name is in parentheses, and may itself have spaces and parentheses in it.
 fn parse_stat(stat: Str) -> Process? {
   (_, after_pid) = stat.cut('(')
