@@ -80,7 +80,11 @@ pub fn rename(from: Path, to: Path) {
   })
 }
 
-pub fn close_log(pid: Int) { rename("/proc/{pid}/fd/3", "closed{pid}") }
+// Each gets a new name, since renaming a link onto another to the same file does nothing.
+pub fn close_log(pid: Int) {
+  count = main_host().edit_disk(disk => disk.changes_tried)
+  rename("/proc/{pid}/fd/3", "closed{count}")
+}
 
 pub fn move_reader(pid: Int, name: Str, offset: Int) {
   rename("/proc/{pid}/fd/3", "closed")
