@@ -173,12 +173,26 @@ fn grown_after_rotation(first: History, second: History) -> List<Bool> {
     and older.any(each => each.file.id == newest.file.id and each.file.name == newest.file.name)
 
   rotated = if is_replaced or is_overtaken { first.generations[..] } else { older }
+  sizes = smallest_sizes(rotated)
+  second.generations.map(each => sizes.get(each.file.id) is some(size) and size < each.file.size)
+}
+
+// A look that was read from a file isn't known to list each log just once.
+fn smallest_sizes(generations: [Generation]) -> Map<FileId, Int> {
+  claim every each in generations {
+    result.get(each.file.id) is some(size) and size <= each.file.size
+  }
+
+  claim every id, size in result {
+    generations.any(each => each.file.id == id and each.file.size == size)
+  }
+
   var sizes = Map<FileId, Int>()
-  for each in rotated {
+  for each in generations {
     sizes[each.file.id] = min(each.file.size, sizes.get(each.file.id) else each.file.size)
   }
 
-  second.generations.map(each => sizes.get(each.file.id) is some(size) and size < each.file.size)
+  sizes
 }
 
 spec fn is_left_by_all(found: Findings, past: Past, second: Look, at: Int) -> Bool {

@@ -165,6 +165,8 @@ fn run(options: Options) -> u8 {
       and history_file.load(path, options.folder.path(), _, _) returned _
   }
 
+  claim if succeeds and options.history is not none { io.update called }
+
   // If it's refused, nothing is measured.
   claim before look.take_look(_, _, _, _) {
     options.history is none or history_file.load returned _
@@ -202,7 +204,7 @@ fn run(options: Options) -> u8 {
 }
 
 // A reader that may have been replaced is remembered as it's reported, with no position.
-fn looks_to_save(past: Past, second: Look, found: Findings) -> List<Look> {
+fn looks_to_save(take past: Past, second: Look, found: Findings) -> List<Look> {
   [past.first_look(), Look { ..second, readers: found.readers.map(each => each.reader) }]
 }
 

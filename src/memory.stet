@@ -19,7 +19,8 @@ data Entry { look: Look, window: Span }
 pub type Memory { pub readonly subject: Subject, boot: Boot, entries: List<Entry> = [] }
 
 pub fn Memory.into_past(take self, take first: Look, window: Span) -> Past {
-  claim result.first_look() == first and result.window == window
+  claim result.looks == (old @entries).map(entry => entry.look) + [old first]
+  claim result.window == window
 
   var looks = List<Look>()
   for entry in take @entries { looks.push(take entry.look) }
@@ -85,6 +86,9 @@ fn noting_removal(reader: Reader, then: History, now: History) -> Reader {
 
 // No process outlives a reboot, but the logs do, so the looks at them are dated by the wall clock.
 fn Memory.move_to(edit self, boot: Boot) {
+  claim @entries.size == (old @entries).size
+  claim if (old @boot).id != boot.id { @entries.all(entry => entry.look.readers.is_empty()) }
+
   is_same_boot = @boot.id == boot.id and @entries.all(entry => entry.look.ended_at <= boot.uptime)
   if not is_same_boot {
     for edit entry in @entries {
@@ -158,6 +162,7 @@ fn is_possible(seen: Look) -> Bool {
   seen.readers.all(reader => {
     :known(place, _) = reader.position else return true
     place.earlier <= place.later_from <= seen.history.generations.size
+      and (place.is_removed or place.earlier < place.later_from)
       and reader.seen_at <= seen.ended_at
   })
 }

@@ -74,23 +74,18 @@ fn Past.sightings_of(self, reader: Reader) -> List<Sighting> {
 
 // The reader's speed since the earliest sighting by an earlier run that it can be measured from.
 pub fn Past.speed_since_earlier_run(self, second: Look, reader: Reader) -> Speed? {
-  spec seen = @sightings_of(reader)
+  spec usable = @usable_sightings(second, reader)
   claim if result is some(speed) {
-    any at, each in seen {
-      @is_usable(seen, at, second, reader)
-        and speed == @speed_since(each, second, reader)
-        and every earlier in 0..at { not @is_usable(seen, earlier, second, reader) }
+    speed is :measured(_) and any at, each in usable {
+      speed == @speed_since(each, second, reader) and every earlier in usable[..at] {
+        @speed_since(earlier, second, reader) is :unmeasured(_)
+      }
     }
   } else {
-    every at in 0..seen.size { not @is_usable(seen, at, second, reader) }
+    every each in usable { @speed_since(each, second, reader) is :unmeasured(_) }
   }
 
-  sightings = @sightings_of(reader)
-  var start = sightings.size
-  while start > 0 and not @went_back_after(sightings, start - 1, second, reader) { start -= 1 }
-
-  for each in sightings[start..] {
-    if each.when == @looks.size - 1 or not @is_recent(each.when, second) { continue }
+  for each in @usable_sightings(second, reader) {
     speed = @speed_since(each, second, reader)
     if speed is :measured(_) { return speed }
   }
@@ -98,14 +93,33 @@ pub fn Past.speed_since_earlier_run(self, second: Look, reader: Reader) -> Speed
   none
 }
 
-// An earlier run saw it within the window, it hasn't been seen to go back since, and there's a
-// speed.
-spec fn Past.is_usable(self, seen: [Sighting], at: Int, second: Look, reader: Reader) -> Bool {
-  sighting = seen.get(at) else return false
-  sighting.when < @looks.size - 1
-    and @is_within_window(sighting.when, second)
-    and (every later in at..seen.size { not @went_back_after(seen, later, second, reader) })
-    and @speed_since(sighting, second, reader) is :measured(_)
+// Those by earlier runs, within the window, since the reader last moved backward.
+fn Past.usable_sightings(self, second: Look, reader: Reader) -> List<Sighting> {
+  spec seen = @sightings_of(reader)
+  claim result == seen[@last_restart(seen, second, reader)..].filter(each => {
+    each.when < @looks.size - 1 and @is_within_window(each.when, second)
+  })
+
+  sightings = @sightings_of(reader)
+  sightings[@last_restart(sightings, second, reader)..].filter(each => {
+    each.when < @looks.size - 1 and @is_recent(each.when, second)
+  })
+}
+
+// How many of the sightings are from before the reader last moved backward.
+fn Past.last_restart(self, seen: [Sighting], second: Look, reader: Reader) -> Size {
+  claim result <= seen.size
+  claim result == 0 or @went_back_after(seen, result - 1, second, reader)
+  claim every at in result..seen.size { not @went_back_after(seen, at, second, reader) }
+
+  var count = seen.size
+  while count > 0 and not @went_back_after(seen, count - 1, second, reader) {
+    invariant every at in count..seen.size { not @went_back_after(seen, at, second, reader) }
+
+    count -= 1
+  }
+
+  count
 }
 
 fn Past.speed_since(self, sighting: Sighting, second: Look, reader: Reader) -> Speed {
@@ -140,6 +154,14 @@ pub fn Past.last_seen(self, second: Look, reader: Reader) -> LastSeen? {
   sightings = @sightings_of(reader)
   latest = try sightings.last()
   :known(place, _) = latest.reader.position else panic("a sighting has a place")
+  prove every later in latest.when + 1..@looks.size {
+    if @looks[later].reader(reader.pid) is some(other) and other.position is :known(_, _) {
+      @remembers(Sighting { when: later, reader: other }, reader)
+    }
+  }
+
+  prove @remembers(latest, reader)
+  prove @is_latest(latest.when, reader)
   (then, now) = (@looks[latest.when].history, second.history)
   LastSeen {
     log: place.log_now(then, now)?.file.name,
@@ -168,9 +190,13 @@ pub spec fn Past.last_saw_beyond(self, second: Look, reader: Reader, at: Int) ->
       and was.position is :known(place, _)
       and @remembers(Sighting { when, reader: was }, reader)
       and was_behind(generation, place, seen.history.generations)
-      and every later in when + 1..@looks.size {
-        not (@looks[later].reader(reader.pid) is some(other) and other.position is :known(_, _))
-      }
+      and @is_latest(when, reader)
+  }
+}
+
+spec fn Past.is_latest(self, when: Int, reader: Reader) -> Bool {
+  every later, seen in @looks {
+    later <= when or not (seen.reader(reader.pid) is some(other) and other.position is :known(_, _))
   }
 }
 
