@@ -5,6 +5,9 @@
   keeps what an earlier run with a longer one would still use.
 - Is a log folder that has been renamed "another folder"? It's taken to be, and its history is refused.
   One that was made again at the same path isn't.
+- Is it acceptable that a new log can be `still being written` for up to a window because it was given
+  the inode of a smaller one that was removed within the window? Telling them apart for sure means
+  opening each log, so rule 7 is taken to win.
 
 ## Rules that must always hold
 1. A reader's backlog is the rest of its current file plus every later generation.

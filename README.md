@@ -3,7 +3,7 @@
 Measures how far each reader of a rotated log is behind, from the descriptors that it has open. It
 reports each reader's backlog in bytes and whether it's gaining, lists the old logs that every reader
 has passed, and warns if retention will remove a log before a reader gets there. It needs Linux, but
-no help from the readers, and it changes nothing.
+no help from the readers, and it changes nothing but its own history, if you ask for one.
 
 ## Running it
 
@@ -39,6 +39,8 @@ It looks twice, five seconds apart, and prints:
 | `--rotate-every 30m` | How often the log rotates, if that isn't hourly |
 | `--match 'positions*'` | Which names are generations, if the folder has other files too |
 | `--trust names`, `--trust times` | Which to believe, if the two disagree or the names give no order |
+| `--history FILE` | Where to remember what this run and earlier ones saw |
+| `--window 10m` | How far back in the history to measure from, if that isn't 30 minutes |
 
 Names give the order, and logs whose times disagree with it are in doubt. If logs have swapped names,
 use `--trust times`. Any file can then pass for a log, so it's refused without `--match`. Give a
@@ -50,24 +52,59 @@ exits with 2 if it couldn't measure at all.
 - A rotated log that would be passed is still being written.
 - `--keep` or `--max-age` is given, and a reader has a compressed generation ahead of it. That counts
   at its size on disk, so the reader may need longer than it seems to.
+- The history couldn't be saved. Standard error says why.
 
 An offset says what a process has asked the kernel for, and not what it has finished importing. A
 reader that uses `pread` or `mmap` never moves its offset, so it seems to be stuck at the start of
 its file. "Passed" means that every reader is beyond a log, even one that skipped it. A rotated log
-that grows between the looks is `still being written` instead. Names change at the next rotation, so
+that's seen growing is `still being written` instead. Names change at the next rotation, so
 don't act on an old report. To find the name of a removed file that a reader has open, the program
 runs `readlink`.
 
+## Running it from cron
+
+Five seconds say little about a reader that works in bursts. With `--history`, each run uses what the
+earlier ones saw. This line of a crontab runs it every five minutes, and prints the report, for cron to
+mail, unless all is well:
+
+    */5 * * * * report=$(behind --keep 24 --history /var/lib/behind/trucks /var/log/trucks $(pidof importer)) || echo "$report"
+
+The file is created if it's missing, but its folder has to exist. Keep it outside the log folder, and
+use a separate one for each folder, `--match` and `--trust`. Otherwise it's refused with exit 2, as is
+a file that's damaged or isn't a history. Remove it to start again. The readers' table then looks like
+this:
+
+    PID   NAME      FILE       OFFSET  BACKLOG  BYTES/S    OVER  STATUS
+    4711  importer  pos.log.4   60000   390000      100  10 min  gaining 100 bytes/s
+    4712  importer  ?               ?        ?        ?       ?  position unknown: it has no log open; last seen in pos.log.2, 12 min ago
+
+- **Speeds,** and so warnings, go by a reader's earliest usable sighting within the window, since it
+  last moved backward. `OVER` is the time measured.
+- **A reader with no log open** still causes exit 3, but doesn't hold back the logs that it was last
+  seen beyond, however long ago, so long as they haven't changed.
+- **A rotated log that has grown** within the window is `still being written`.
+
+The history keeps the looks within the window, and each living reader's latest sighting. For a year of
+hourly logs that's about half a megabyte, and as much again for each rotation among those looks. With
+100,000 logs and 15 runs in the window, a run takes under 3 seconds besides its interval, and about
+500 MB of memory.
+
 ## Limits
 
-In these cases a log can be listed as passed too soon, or a backlog can be wrong.
+In these cases a log can be listed as passed too soon, or a backlog or a warning can be wrong.
 
+- **A reader that stops.** With `--history`, what it read earlier still counts toward its speed, so it
+  may take a whole window to be warned about. Choose a window that's much shorter than retention.
+- **A reader that goes back unseen between looks.** It counts as beyond what it was last seen beyond,
+  even if it has since gone back to an earlier log and closed it. So it does if the run that saw it go
+  back was killed, couldn't save, or overlapped this one. Run often, and remove the history if you
+  rewind a reader.
 - **copytruncate.** Once the truncated log grows past a reader's old offset, its copy is listed as
   passed, even if the reader never finished it. Rotate by renaming instead, as logrotate's `create`
   does.
 - **A writer that's idle between the looks.** A rotated log that it still has open doesn't grow, so it
-  can be passed. Make `--interval` longer than the writer's pauses, or check with `fuser` that nothing
-  has the log open before you delete it.
+  can be passed. Make `--interval` longer than the writer's pauses, or with `--history` the window, or
+  check with `fuser` that nothing has the log open before you delete it.
 - **Old logs read through a child, a mapping, an appending descriptor or an unrelated name.** Those
   aren't seen, so a reader that also follows the live log counts as beyond them. Give the child's
   process number too, and keep old logs in the folder under their series' names. For a reader that
@@ -85,7 +122,8 @@ In these cases a log can be listed as passed too soon, or a backlog can be wrong
 ## What's proved
 
 The proofs start from the files, descriptors and start times that were found, and from the numbers
-and dates that were read from the names. They cover the runs that get as far as a report.
+and dates that were read from the names, and from the looks that were read from the history. They cover
+the runs that get as far as a report.
 
 **Order**
 - Every listed file is a generation exactly once, however many names it has.
@@ -115,14 +153,20 @@ and dates that were read from the names. They cover the runs that get as far as 
 **Passed logs**
 - A generation is passed only if every process on the command line was seen beyond it, and was the
   same process at both looks.
+- A reader with no log open only counts as beyond a generation with `--history`, and if the latest look
+  that placed it saw a process with the same start time surely beyond that very file, with the size and
+  time that it has now. No look since may have found its position unknown for another reason.
 - Nothing is passed while a reader is at a file whose place is in doubt, or has yet to finish one.
 - The last generation in that order is never passed, and nor is one whose place is in doubt, or one
-  that had been rotated by the first look and is larger at the second. Any other is, once every reader
-  is surely beyond it.
+  that the first look, or another within the window, saw already rotated and smaller than now. Any
+  other is, once every reader is surely beyond it.
 
 **Retention**
 - If a speed is measured and the reader's log is in the folder, it's the bytes between the two offsets
-  over the time between the looks.
+  over the time between the two sightings.
+- It's measured from the earliest sighting by an earlier run that gives a speed, is within the window,
+  is of a process with the same number and start time, and hasn't been followed by a move backward or
+  been forgotten. If there's none, it's measured from the run's first look.
 - No generation is forecast to last longer than `--keep` or `--max-age` lets it, taking the next
   rotation to be one period after the last write to the newest rotated log. Where names give the
   order, they say which log that is.
@@ -132,9 +176,14 @@ and dates that were read from the names. They cover the runs that get as far as 
 - With `--keep` or `--max-age`, the exit code isn't 0 and the all-clear isn't among the retention
   lines if a reader's backlog counts a later log whose name says that it's compressed.
 - The exit code is 0 only if there's no warning, every position and speed is known and not in doubt,
-  and no log was kept from passing by its growth.
+  no log was kept from passing by its growth, and any history was saved.
 
-The compiler checks that the program changes no file, and it may start no program but `readlink`.
+**The history**
+- Without `--history`, no earlier look counts, and nothing is written.
+- With it, no other file is saved. Nothing is measured or saved if the file was refused.
+
+The compiler checks that the program changes files in no other way, and it may start no program but
+`readlink`.
 
 ## What's only tested
 
@@ -146,12 +195,19 @@ The compiler checks that the program changes no file, and it may start no progra
 - Rotations of dated or zero-based names, and ones that also remove the oldest log, even while a
   reader is in it.
 - Recognizing a removed log's compressed copy, and whether its name lets it be placed for sure.
-- Deciding when a speed can be measured, and the speed of a reader in a removed log.
+- Deciding when a speed can be measured and whether a reader moved backward, and the speed of a reader
+  in a removed log.
+- Which looks the history keeps, that they read back as they were, and that no sighting survives a
+  reboot.
+- That overlapping runs, kills and power cuts leave the file usable.
+- Telling that the history is in the log folder, damaged or made for something else.
+- Naming the log that a reader was last seen in, and how long ago.
 - The report's tables, and the rest of its wording. That includes printing "passed" and "still being
   written" beside the right logs, the line about a compressed generation, and never showing an
   unknown position as caught up.
 
 The tests in src/ use a simulated machine, and compare backlogs, passed logs and warnings with plain
-models. The scripts in test/ use real processes, with logs that are renamed while they're measured,
-logs that have moved to another disk, and a year of hourly logs. They also check that measuring moves
-no reader and touches no log. A reader in a container hasn't been tested, and NFS is only imitated.
+models, within a run and over a series of them. The scripts in test/ use real processes, with logs that
+are renamed while they're measured, logs that have moved to another disk, runs that overlap or are
+killed, and a year of hourly logs. They also check that measuring moves no reader and touches no log.
+A reader in a container hasn't been tested, and NFS and reboots are only imitated.
