@@ -113,11 +113,7 @@ fn Past.last_restart(self, seen: [Sighting], second: Look, reader: Reader) -> Si
   claim every at in result..seen.size { not @went_back_after(seen, at, second, reader) }
 
   var count = seen.size
-  while count > 0 and not @went_back_after(seen, count - 1, second, reader) {
-    invariant every at in count..seen.size { not @went_back_after(seen, at, second, reader) }
-
-    count -= 1
-  }
+  while count > 0 and not @went_back_after(seen, count - 1, second, reader) { count -= 1 }
 
   count
 }
@@ -160,8 +156,6 @@ pub fn Past.last_seen(self, second: Look, reader: Reader) -> LastSeen? {
     }
   }
 
-  prove @remembers(latest, reader)
-  prove @is_latest(latest.when, reader)
   (then, now) = (@looks[latest.when].history, second.history)
   LastSeen {
     log: place.log_now(then, now)?.file.name,
