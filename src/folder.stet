@@ -62,7 +62,10 @@ pub fn holds(folder: Path, file: Path) -> Bool {
   io.list_names(folder).any(name => {
     path: Path = "{folder}/{name}"
     details = file_details.metadata(path.any_links(), follow: false) else return false
-    if details.kind is not :link { return existing is some(own) and own.is_same_file(details) }
+    if details.kind is not :link {
+      // Another run may have replaced the file by now, and a new log may have taken its inode.
+      return details.links > 1 and existing is some(own) and own.is_same_file(details)
+    }
 
     // A link that can't be followed to its end doesn't lead to the file.
     entries_to(path).has(destination) catch _ { false }
