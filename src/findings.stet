@@ -132,6 +132,21 @@ pub fn of(past: Past, second: Look, schedule: Schedule, now: Moment) -> Findings
 
   positions = readers.filter(each => each.last_seen is none).map(each => each.reader.position)
   recalled = readers.filter_map(each => copy each.last_seen?.is_beyond)
+
+  // Each reader has its say in just one of the two lists.
+  prove readers.is_empty() or positions.size + recalled.size > 0
+  prove every at in 0..generations.size {
+    every each in readers {
+      if is_surely_beyond(each.reader, at) or past.last_saw_beyond(second, each.reader, at) {
+        if each.last_seen is some(seen) {
+          seen.is_beyond[at]
+        } else {
+          is_surely_beyond(each.reader, at)
+        }
+      }
+    }
+  }
+
   is_left = passed.find(generations, positions, recalled)
   has_grown = seen_growing(past, second)
   Findings {
