@@ -1,13 +1,10 @@
 # Notes
 
 ## Open questions
-- May runs with different windows share a history? They're taken to, so a run with a short window
-  keeps what an earlier run with a longer one would still use.
-- Is a log folder that has been renamed "another folder"? It's taken to be, and its history is refused.
-  One that was made again at the same path isn't.
-- Is it acceptable that a new log can be `still being written` for up to a window because it was given
-  the inode of a smaller one that was removed within the window? Telling them apart for sure means
-  opening each log, so rule 7 is taken to win.
+- What should a `--name` that picks no process do? Its reader may only be restarting, so by rule 4 it's
+  taken to be like a number that no process has: nothing is passed, and the position is unknown.
+- And if some process's name can't be read, as when /proc is mounted with `hidepid=1`? It may be a
+  reader, so rule 4 is taken to win, and nothing is passed by a run with `--name`.
 
 ## Rules that must always hold
 1. A reader's backlog is the rest of its current file plus every later generation.
@@ -18,7 +15,8 @@
    logs open, or if a compressed log with the same time takes its number.
 3. A reader with no log open has an unknown position. It's never shown as caught up, and lets a log be
    passed only if it was last seen beyond that very log, unchanged since.
-4. A log is listed as passed only when every reader that I named was seen beyond it.
+4. A log is listed as passed only when every reader that I named was seen beyond it. That goes for
+   `--name` as it does for numbers.
 5. If retention will remove a log before a reader gets there at its present speed, I'm warned. With
    `--history`, that's its speed over the window.
 6. Measuring changes no log and disturbs no reader. Nothing changes on disk but the history.
@@ -27,8 +25,24 @@
 8. I'm never told that every reader will be in time while one has a compressed log ahead of it.
 9. What was seen of one process never counts for another, even with the same number, or after a reboot.
 10. Runs that overlap or are killed may lose sightings, but never damage the history.
+11. A process that I pick by name gets the same figures as it would by its number.
 
 ## Other rules
+### Picking readers
+- `--name` picks every running process whose name has the same first 15 bytes, but never the command
+  itself. Names are looked up once, just before the first look, and only if there's a `--name`.
+- The bytes are compared, even if the 15th is in the middle of a character. So a name that the report
+  shows with U+FFFD has to be given as it really is.
+- A process that has ended isn't picked, even if its parent hasn't waited for it yet. One that has only
+  lost its main thread is. A thread's own name picks nothing.
+- Numbers come first, and then each name's processes, lowest number first. A process that's picked twice
+  counts once, at its first place.
+- A name that picks no process gets a row after the others, with no number and an unknown position.
+  Nothing is then passed, retention isn't checked for it, and the exit code is 3 unless there's a warning.
+  If some process's name couldn't be read, every name gets such a row, besides those that it picked.
+- An empty name, one with a `/`, and a command with neither a number nor a name are refused before
+  anything is measured or written.
+
 ### Order
 - Every regular file directly in the folder is a generation, unless it's hidden or `--match` leaves
   it out. Links are followed, and a file with several names counts once.
@@ -110,12 +124,14 @@
   it was if the inode now has a newer name, or a new name and fewer bytes, as a new file would.
 - A position that's unknown for any other reason, at either look, forgets the earlier sightings. So does
   the reader's end, even if its parent hasn't waited for it yet.
-- A look is kept while it, or an earlier one, is within the window of the run that took it or of the
-  run that's saving. After that, only each living reader's latest sighting is.
+- Runs with different windows may share a history. A look is kept while it, or an earlier one, is within
+  the window of the run that took it or of the run that's saving. After that, only each living reader's
+  latest sighting is.
 - Runs that overlap each add their looks to the file. One that has waited 30 s for its turn gives up,
   which is a failure to save. A run that couldn't measure saves nothing.
 - FILE also counts as in the log folder if a link leads from either to the other, or if it has a second
   name there. A folder inside the log folder will do. FILE's own folder is never created.
-- A folder is known by its full path with links resolved. Giving no `--match` is the same as `*`.
+- A folder is known by its full path with links resolved. So one that has been renamed is another folder,
+  and one that was made again at the same path isn't. Giving no `--match` is the same as `*`.
 - While the history is saved, there's a hidden lock and a hidden copy beside it. The next run removes
   any that a killed run left.
