@@ -34,7 +34,8 @@ pub fn boot() -> Boot {
 }
 
 pub fn identify(pid: Pid) -> Process {
-  parse_stat(io.read("/proc/{pid}/stat").utf8_lossy()) else fail Malformed {}
+  stat = read_stat(pid)
+  Process { name: stat.name.utf8_lossy(), started: stat.started, has_ended: stat.has_ended }
 }
 
 // A process that can't be looked at may well be running.
@@ -43,13 +44,56 @@ pub fn has_ended(pid: Pid, started: Int) -> Bool {
   process.has_ended or process.started != started
 }
 
+// The name is kept as bytes, since Linux may have cut it in the middle of a character.
+pub data Running { pid: Pid, name: List<u8> }
+
+// It's incomplete if some process's name couldn't be read.
+pub data Census { running: List<Running> = [], is_complete: Bool = true }
+
+// Lists every running process but this one.
+pub fn census() -> Census {
+  var found = Census {}
+  for entry in io.list_names("/proc") {
+    number = entry.to_int() else continue
+    pid = Pid.of(number) else continue
+    if pid == unix.Process.pid() { continue }
+
+    name = name_if_running(pid) catch _ {
+      // Reading fails in several ways if the process has just gone, and then nothing was missed.
+      if (io.exists("/proc/{pid}") catch _ { true }) { found.is_complete = false }
+      continue
+    }
+
+    if name is some(own) { found.running.push(Running { pid, name: own }) }
+  }
+
+  found
+}
+
+// A process whose main thread has ended seems to have ended too, but its other threads may read on.
+fn name_if_running(pid: Pid) -> List<u8>? {
+  stat = read_stat(pid)
+  if stat.has_ended and stat.threads <= 1 { none } else { stat.name }
+}
+
+data Stat { name: List<u8>, started: Int, has_ended: Bool, threads: Int }
+
+fn read_stat(pid: Pid) -> Stat {
+  parse_stat(io.read("/proc/{pid}/stat")) else fail Malformed {}
+}
+
 // The name is in parentheses, and may itself have spaces and parentheses in it.
-fn parse_stat(stat: Str) -> Process? {
+fn parse_stat(stat: [u8]) -> Stat? {
   (_, after_pid) = stat.cut('(')
   (name, fields) = (try after_pid).cut_last(')')
-  words = (try fields).words().list()
+  words = (try (try fields).utf8()).words().list()
   started = try words.get(19)
-  Process { name, started: try started.to_int(), has_ended: words[0] == "Z" or words[0] == "X" }
+  Stat {
+    name,
+    started: try started.to_int(),
+    has_ended: words[0] == "Z" or words[0] == "X",
+    threads: try words[17].to_int(),
+  }
 }
 
 // What to look for among a process's descriptors.
