@@ -6,6 +6,7 @@ import ./names
 import ./pace { Speed }
 import ./passed
 import ./past { LastSeen, Past }
+import ./picking { Unseen }
 import ./position { Unknown }
 import ./retention { Risk, Schedule }
 
@@ -22,15 +23,17 @@ pub data Findings {
   is_passed: List<Bool>,
   is_still_written: List<Bool>,  // it would be passed, but grew after its rotation
   readers: List<Progress>,
+  unseen: List<Unseen>,
   has_schedule: Bool,
   has_history: Bool,
 }
 
-pub fn of(past: Past, second: Look, schedule: Schedule, now: Moment) -> Findings {
+pub fn of(past: Past, second: Look, schedule: Schedule, now: Moment, unseen: [Unseen]) -> Findings {
   require past.first_look().readers.size == second.readers.size
 
   claim result.generations == second.history.generations
   claim result.readers.size == second.readers.size
+  claim result.unseen == unseen
 
   // Each reader is reported just as the second look saw it, unless it may be another process.
   claim every at, reader in second.readers {
@@ -49,6 +52,9 @@ pub fn of(past: Past, second: Look, schedule: Schedule, now: Moment) -> Findings
       }
     }
   }
+
+  // One that couldn't be looked at isn't beyond anything.
+  claim unseen.is_empty() or not result.is_passed.has(true)
 
   // The newest generation is never passed, and nor is one whose place is in doubt.
   claim every at, is_passed in result.is_passed {
@@ -147,13 +153,19 @@ pub fn of(past: Past, second: Look, schedule: Schedule, now: Moment) -> Findings
     }
   }
 
-  is_left = passed.find(generations, positions, recalled)
+  is_left = if unseen.is_empty() {
+    passed.find(generations, positions, recalled)
+  } else {
+    List.filled(generations.size, false)
+  }
+
   has_grown = seen_growing(past, second)
   Findings {
     generations,
     is_passed: List.filled_by(generations.size, at => is_left[at] and not has_grown[at]),
     is_still_written: List.filled_by(generations.size, at => is_left[at] and has_grown[at]),
     readers,
+    unseen,
     has_schedule: time_left is not none,
     has_history: past.window is not none,
   }
@@ -214,6 +226,7 @@ spec fn is_left_by_all(found: Findings, past: Past, second: Look, at: Int) -> Bo
   0 <= at < found.generations.size - 1
     and found.generations[at].doubt is none
     and not found.readers.is_empty()
+    and found.unseen.is_empty()
     and every each in found.readers {
       is_surely_beyond(each.reader, at) or past.last_saw_beyond(second, each.reader, at)
     }
@@ -296,6 +309,7 @@ spec fn is_measured(progress: Progress) -> Bool {
 // to read.
 pub spec fn is_all_known(found: Findings) -> Bool {
   found.readers.all(each => is_measured(each))
+    and found.unseen.is_empty()
     and not found.is_still_written.has(true)
     and not (found.has_schedule and found.readers.any(each => each.is_behind_compressed))
 }
@@ -332,7 +346,7 @@ fn unless_replaced(before: Reader, after: Reader) -> Reader {
 pub fn Findings.is_anything_unknown(self) -> Bool {
   claim result == not is_all_known(self)
 
-  @is_still_written.has(true) or @readers.any(each => {
+  not @unseen.is_empty() or @is_still_written.has(true) or @readers.any(each => {
     :known(place, _) = each.reader.position else return true
     not place.is_sure
       or each.speed is :unmeasured(_)

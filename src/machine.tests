@@ -57,6 +57,10 @@ pub fn start_process(pid: Int, started: Int = 1) {
   write_file("/proc/{pid}/fd/0", "")
 }
 
+pub fn name_process(pid: Int, name: Str, state: Str = "S") {
+  write_file("/proc/{pid}/stat", "{pid} ({name}) {state}{" 0".repeat(18)} 1 0\n")
+}
+
 pub fn seek(pid: Int, offset: Int, flags: Str = "0100000") {
   write_file("/proc/{pid}/fdinfo/3", "pos:\t{offset}\nflags:\t{flags}\n")
 }
@@ -121,9 +125,9 @@ pub fn rotate(count: Int, live: Str = "a") {
 pub fn files() -> Map<Text, List<u8>> { main_host().edit_disk(disk => copy disk.files) }
 
 // The options are refused with these words, before anything is measured or written.
-pub fn expect_refusal(options: Str, words: Str) {
+pub fn expect_refusal(options: Str, words: Str, operands: Str = "logs 4194304") {
   (before, began) = (files(), Clock.now())
-  result = run_command("--interval 1h {options} logs 4194304")
+  result = run_command("--interval 1h {options} {operands}")
   expect result.exit_code == 2 and result.stdout == "" and result.stderr.contains(words)
   expect files() == before and Clock.now() - began < 1h
 }

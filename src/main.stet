@@ -1,4 +1,4 @@
-// behind FOLDER PID...
+// behind [--name NAME]... FOLDER [PID]...
 //
 // Says how far each of the processes is behind in reading the rotated log in FOLDER.
 import cli
@@ -11,7 +11,8 @@ import ./history_file
 import ./look { Look }
 import ./memory { Subject }
 import ./past { Past }
-import ./proc { Pid }
+import ./picking { Name }
+import ./proc { Census, Pid }
 import ./report
 import ./retention { Keep, Schedule, Span }
 
@@ -21,7 +22,8 @@ claim never uses files except [files.read, io.update, proc.run_readlink]
 // Measures how far each reader of a rotated log is behind.
 data Options {
   folder: cli.File,         // the log folder
-  pids: Pids,               // the process number of each reader
+  pids: List<Pid>,          // the process number of each reader
+  names: List<Name>,        // every running process with this name is a reader too
   interval: Interval = 5s,  // how long to watch the readers, to find their speeds
   keep: Keep?,              // retention keeps this many rotated generations, besides the live one
   max_age: Span?,           // retention removes a generation this long after its last write
@@ -31,13 +33,15 @@ data Options {
   history: cli.File?,       // where to remember what this run and earlier ones saw
   window: Span?,            // how far back in the history to measure from, if that isn't 30m
 }
-  where trust != :times or pattern is not none,
+  where pids.size + names.size > 0, "give a reader's process number, or its --name",
+    trust != :times or pattern is not none,
     "--trust times needs --match, or any file in the folder could pass for a log",
     window is none or history is not none, "--window needs --history"
 
 Options is cli.Cli {
   folder as "FOLDER"
   pids as "PID"
+  names as "--name NAME"
   interval as "--interval DURATION"
   keep as "--keep COUNT"
   max_age as "--max-age DURATION"
@@ -48,7 +52,6 @@ Options is cli.Cli {
   window as "--window DURATION"
 }
 
-type Pids = List<Pid> where it.size > 0
 type Interval = Duration where it >= 1ms, "has to be at least 1ms"
 
 const default_window = 30m
@@ -64,8 +67,14 @@ fn run(options: Options) -> u8 {
     log_folder == options.folder.path()
       and pattern == (options.pattern else "*")
       and trust == options.trust
-      and (every pid in options.pids { pids.has(pid) })
-      and every pid in pids { options.pids.has(pid) }
+      and last picking.pick(options.pids, options.names, _) returned picked
+      and pids == picked.pids
+  }
+
+  // Without --name, those are just the numbers that were given.
+  claim before look.take_look(_, _, _, pids) {
+    (every pid in options.pids { pids.has(pid) })
+      and (options.names.size > 0 or every pid in pids { options.pids.has(pid) })
   }
 
   // Times alone would make a log of any file, so they only order files that the user picked.
@@ -73,7 +82,7 @@ fn run(options: Options) -> u8 {
     trust != :times or (options.pattern is some(chosen) and chosen == pattern)
   }
 
-  claim before findings.of(past, second, _, _) {
+  claim before findings.of(past, second, _, _, _) {
     look.take_look.calls.size == 2
       and last look.take_look returned second
       and every look.take_look(_, _, _, _) returned seen {
@@ -82,7 +91,7 @@ fn run(options: Options) -> u8 {
   }
 
   // Earlier runs only count with --history, and then the window is 30m unless it's given.
-  claim before findings.of(past, _, _, _) {
+  claim before findings.of(past, _, _, _, _) {
     if options.history is none {
       past.looks.size == 1 and past.window is none
     } else {
@@ -92,7 +101,7 @@ fn run(options: Options) -> u8 {
 
   // Nothing is passed unless every process that was named kept its number from the first look to
   // the second, and was then surely beyond it, or had no log open and was last seen beyond it.
-  claim every findings.of(past, second, _, _) returned found {
+  claim every findings.of(past, second, _, _, _) returned found {
     first = past.first_look()
     every at, is_passed in found.is_passed {
       every pid in options.pids {
@@ -107,13 +116,13 @@ fn run(options: Options) -> u8 {
   }
 
   // Nor is a log that a look within the window saw already rotated, and smaller than now.
-  claim every findings.of(past, second, _, _) returned found {
+  claim every findings.of(past, second, _, _, _) returned found {
     every at, is_passed in found.is_passed {
       not is_passed or not findings.was_seen_growing(past, second, at)
     }
   }
 
-  claim before findings.of(_, _, schedule, now) {
+  claim before findings.of(_, _, schedule, now, _) {
     schedule.keep == options.keep
       and schedule.max_age == options.max_age
       and schedule.period == options.rotate_every
@@ -138,7 +147,7 @@ fn run(options: Options) -> u8 {
 
   // Given a schedule, it warns of each reader that's set to miss a generation, and exits with 1.
   claim if succeeds and (options.keep is not none or options.max_age is not none) {
-    every findings.of(_, second, schedule, now) returned found {
+    every findings.of(_, second, schedule, now, _) returned found {
       every each in found.readers {
         every at in 0..found.generations.size {
           if findings.will_miss(each, at, second.history, schedule, now) {
@@ -153,7 +162,7 @@ fn run(options: Options) -> u8 {
 
   // Nor does it exit with 0 then, if any reader has a compressed generation ahead of it.
   claim if succeeds and result == 0 and (options.keep is not none or options.max_age is not none) {
-    every findings.of(_, _, _, _) returned found {
+    every findings.of(_, _, _, _, _) returned found {
       every each in found.readers { not findings.has_compressed_ahead(each, found.generations) }
     }
   }
@@ -174,7 +183,6 @@ fn run(options: Options) -> u8 {
 
   log_folder = options.folder.path()
   pattern = options.pattern else "*"
-  pids = Set.of(options.pids).keys()
   remembered = if options.history is some(file) {
     some(history_file.load(file.path(), log_folder, pattern, options.trust))
   } else {
@@ -183,17 +191,19 @@ fn run(options: Options) -> u8 {
 
   subject = copy remembered?.subject
   window = options.window else default_window
-  first = look.take_look(log_folder, pattern, options.trust, pids)
+  census = if options.names.is_empty() { Census {} } else { proc.census() }
+  picked = picking.pick(options.pids, options.names, census)
+  first = look.take_look(log_folder, pattern, options.trust, picked.pids)
   past = match take remembered {
     some(earlier) => earlier.into_past(first, window)
     none => Past { looks: [first], window: none }
   }
 
   if tasks.sleep(options.interval) is not :woke { panic("nothing cancels main or limits its time") }
-  second = look.take_look(log_folder, pattern, options.trust, pids)
+  second = look.take_look(log_folder, pattern, options.trust, picked.pids)
 
   schedule = Schedule { period: options.rotate_every, keep: options.keep, max_age: options.max_age }
-  found = findings.of(past, second, schedule, Clock.now())
+  found = findings.of(past, second, schedule, Clock.now(), picked.unseen)
   is_unsaved = options.history is some(file)
     and subject is some(measured)
     and not save(file.path(), measured, looks_to_save(past, second, found), window)
@@ -229,7 +239,12 @@ pub fn main() -> u8 {
   claim every run(_) returned code { result == code }
   claim if run failed _ { result == 2 }
 
-  options = cli.read<Options>("behind") catch e { return cli.report(e) }
+  options = cli.read<Options>("behind") catch e {
+    // The usual message for a missing folder wouldn't say how to give the readers.
+    if e.reason is not :too_few { return cli.report(e) }
+    return cli.report(cli.invalid("behind", "give the log folder, and a process number or --name"))
+  }
+
   run(options) catch failure {
     match failure {
       io.Error(e) => io.report(cannot_measure, "behind: {e}")

@@ -1,3 +1,8 @@
+import server/scenarios { CommandResult, main_host, run_command }
+import ./machine {
+  expect_refusal, line_of, name_process, run_at, run_during, seek, start_reader, with_position_logs,
+}
+
 fn running(pid: Pid, name: [u8]) -> Running { Running { pid, name } }
 
 fn picks(name: Name, process_name: [u8]) -> Bool {
@@ -46,4 +51,134 @@ test "a name is unseen if no process has it, but not if its process was given by
 test "any name may belong to a process whose name couldn't be read" {
   expect pick([], ["b"], Census { ..census(), is_complete: false })
     == Picked { pids: [5], unseen: [Unseen { name: "b", why: :unreadable }] }
+}
+
+// The rest of these tests run the real main, on the machine of the ticket about --name.
+fn with_importers(scene: fn()) {
+  with_position_logs(() => {
+    start_named(4700, "billing", "pos.log.2", 20_000)
+    start_named(4711, "importer", "pos.log.1", 0)
+    start_named(4712, "importer", "pos.log", 50_000)
+    start_named(4713, "importer2", "pos.log.4", 0)
+    start_named(4714, "position-import", "pos.log.3", 0)
+    scene()
+  })
+}
+
+fn start_named(pid: Int, name: Str, log: Str, offset: Int) {
+  start_reader(pid, log, offset)
+  name_process(pid, name)
+}
+
+// The first cell of each reader's row.
+fn pids_in(result: CommandResult) -> Text {
+  rows = (result.stdout.split_text("\n\n").get(1) else "").lines()
+  rows[1..].map(row => "{row.cut(' ').0}").join(" ")
+}
+
+test "a name gives the same report as its processes' numbers" with scenarios {
+  with_importers(() => {
+    result = run_command("--name importer logs")
+    expect result == run_command("logs 4711 4712") and result.exit_code == 0
+    expect line_of(result, "4711").starts_with("4711 importer pos.log.1 0 150000 ")
+    expect line_of(result, "4712").starts_with("4712 importer pos.log 50000 0 ")
+    expect line_of(result, "Passed") == "Passed by every reader: 3 generations, 300,000 bytes."
+  })
+}
+
+test "names may be repeated, and mixed with numbers" with scenarios {
+  with_importers(() => {
+    result = run_command("--name importer --name billing --name importer logs 4712")
+    expect pids_in(result) == "4712 4711 4700" and result.exit_code == 0
+    expect line_of(result, "4700").starts_with("4700 billing pos.log.2 20000 230000 ")
+    expect line_of(result, "Passed") == "Passed by every reader: 2 generations, 200,000 bytes."
+  })
+}
+
+test "a long name picks the process that has its first 15 bytes" with scenarios {
+  with_importers(() => {
+    result = run_command("--name position-importer logs")
+    expect pids_in(result) == "4714" and result.exit_code == 0
+    expect line_of(result, "4714").starts_with("4714 position-import pos.log.3 0 350000 ")
+    expect line_of(result, "Passed") == "Passed by every reader: 1 generation, 100,000 bytes."
+  })
+}
+
+test "a history serves runs by name and by number alike" with scenarios {
+  with_importers(() => {
+    (earlier, later) = each(("4700", "--name billing"), ("--name billing", "4700"))
+    _ = run_at(0m, earlier)
+    seek(4700, 80_000)
+    expect line_of(run_at(10m, later), "4700")
+      == "4700 billing pos.log.2 80000 170000 100 10 min gaining 100 bytes/s"
+  })
+}
+
+test "names are looked up once, before the first look" with scenarios {
+  with_importers(() => {
+    result = run_during("--name importer logs", () => name_process(4713, "importer"))
+    expect pids_in(result) == "4711 4712" and result.exit_code == 0
+  })
+}
+
+test "a name that picks nobody keeps every log from being passed, and isn't said to be in time"
+    with scenarios {
+  with_importers(() => {
+    if each(true, false) { name_process(4700, "other") } else { name_process(4700, "billing", "Z") }
+    result = run_command("--keep 24 --name billing logs 4712")
+    expect result.exit_code == 3 and result.stdout.count("  passed\n") == 0
+    expect result.stdout.ends_with("""
+      PID   NAME      FILE     OFFSET  BACKLOG  BYTES/S  STATUS
+      4712  importer  pos.log   50000        0        0  caught up
+      ?     billing   ?             ?        ?        ?  position unknown: no running process has this name
+
+      Nothing is listed as passed, since the position of --name billing is unknown.
+      Retention couldn't be checked for --name billing.
+
+      """)
+  })
+}
+
+test "so it does if it's the only reader, or was in the history" with scenarios {
+  with_importers(() => {
+    _ = run_at(0m, "--name billing")
+    name_process(4700, "billing", "Z")
+    result = run_at(5m, "--name billing")
+    expect line_of(result, "?")
+      == "? billing ? ? ? ? ? position unknown: no running process has this name"
+    expect result.exit_code == 3 and result.stdout.count("  passed\n") == 0
+    expect result.stdout.ends_with("\nRetention couldn't be checked for --name billing.\n")
+  })
+}
+
+test "a name that picks nobody doesn't hide a warning about another reader" with scenarios {
+  with_importers(() => {
+    result = run_command("--keep 24 --name gone --name importer logs")
+    expect result.exit_code == 1 and result.stdout.contains("WARNING: 4711 is set to miss ")
+  })
+}
+
+test "a reader whose name can't be read keeps every log from being passed" with scenarios {
+  with_importers(() => {
+    main_host().edit_disk(disk => { disk.denied = ["/proc/4711/stat"] })
+    result = run_command("--name importer logs")
+    expect pids_in(result) == "4712 ?" and line_of(result, "?").ends_with(" may have this one")
+    expect result.exit_code == 3 and result.stdout.count("  passed\n") == 0
+    expect run_command("logs 4712").exit_code == 0
+  })
+}
+
+test "an empty name, one with a slash and a command with no reader are refused" with scenarios {
+  with_importers(() => {
+    (options, operands) = each(
+      ("--name ''", "logs"),
+      ("--name /opt/freight/importer", "logs"),
+      ("--history trucks --name ./importer", "logs 4194304"),
+      ("--name importer --name position-importer/", "logs"),
+      ("--keep 24", "logs"),
+      ("--trust times", "logs"),
+      ("", ""),
+    )
+    expect_refusal(options, "--name", operands)
+  })
 }

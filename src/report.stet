@@ -6,6 +6,7 @@ import ./findings { Findings, Progress, is_warned }
 import ./names
 import ./pace { Pace, Speed }
 import ./past { LastSeen }
+import ./picking { Unseen }
 import ./position { Place, Unknown }
 
 const all_clear = "At these speeds, every reader reaches these generations before retention does."
@@ -65,6 +66,10 @@ fn reader_table(findings: Findings) -> Text {
     }
 
     rows.push(row)
+  }
+
+  for each in findings.unseen {
+    rows.push(["?", each.name, "?", "?", "?", "?", "?", "position unknown: {each.why.reason}"])
   }
 
   if findings.has_history {
@@ -144,6 +149,10 @@ fn passed_line(findings: Findings) -> Text {
     }
   }
 
+  if findings.unseen.first() is some(unseen) {
+    return "Nothing is listed as passed, since the position of {option_for(unseen)} is unknown."
+  }
+
   var count = 0, bytes = 0
   for at, each in findings.generations {
     if findings.is_passed[at] { (count, bytes) = (count + 1, bytes + each.file.size) }
@@ -151,6 +160,9 @@ fn passed_line(findings: Findings) -> Text {
 
   "Passed by every reader: {count.with_noun("generation", "generations")}, {bytes.with_noun("byte", "bytes")}."
 }
+
+// A name by itself could pass for a process number, or for a reader that was measured.
+fn option_for(unseen: Unseen) -> Text { "--name {printf.replace_control_chars(unseen.name)}" }
 
 fn retention_lines(findings: Findings) -> List<Text> {
   claim every each in findings.readers {
@@ -161,7 +173,7 @@ fn retention_lines(findings: Findings) -> List<Text> {
 
   // The all-clear is only given if every reader has a forecast that it can rely on.
   claim if result.has(all_clear) {
-    every each in findings.readers { is_in_time(each) }
+    findings.unseen.is_empty() and every each in findings.readers { is_in_time(each) }
   }
 
   if not findings.has_schedule {
@@ -169,6 +181,7 @@ fn retention_lines(findings: Findings) -> List<Text> {
   }
 
   lines = findings.readers.filter_map(each => retention_line(findings, each))
+    + findings.unseen.map(each => "Retention couldn't be checked for {option_for(each)}.")
   if lines.is_empty() { [all_clear] } else { lines }
 }
 
