@@ -1,6 +1,7 @@
 import server/scenarios { CommandResult, main_host, run_command }
 import ./machine {
-  expect_refusal, line_of, name_process, run_at, run_during, seek, start_reader, with_position_logs,
+  expect_refusal, line_of, name_after, name_process, run_at, run_during, seek, start_reader,
+  with_position_logs,
 }
 
 fn running(pid: Pid, name: [u8]) -> Running { Running { pid, name } }
@@ -180,5 +181,57 @@ test "an empty name, one with a slash and a command with no reader are refused" 
       ("", ""),
     )
     expect_refusal(options, "--name", operands)
+  })
+}
+
+table Program | typed: Str           | kept: Str {
+  short       | "importer"           | "importer"
+  longer      | "importer2"          | "importer2"
+  cut         | "position-importer"  | "position-import"
+  cut_alike   | "position-importing" | "position-import"
+}
+
+type Few = Int where 0 <= it <= 4
+type Options = List<Program> where 1 <= it.size <= 3
+data Started { program: Program, log: Few, has_ended: Bool }
+
+// The numbers are 98 to 101, so that their order as text differs. A plain model turns the names
+// into numbers, and a name that finds nobody into a number that no process has.
+test "a run by name reports what a run by the same processes' numbers does" (
+  processes: [Started; 4],
+  number: Few?,
+  options: Options,
+) with scenarios {
+  with_position_logs(() => {
+    for at, each in processes {
+      start_reader(98 + at, name_after(each.log, "pos.log"), at)
+      name_process(98 + at, each.program.kept, if each.has_ended { "Z" } else { "S" })
+    }
+
+    given = if number is some(at) { "{98 + at}" } else { "" }
+    var numbers = copy given, is_any_missing = false
+    for option in options {
+      found = [0, 1, 2, 3].filter(at => {
+        processes[at].program.kept == option.kept and not processes[at].has_ended
+      })
+
+      for at in found { numbers.add(" {98 + at}") }
+      if found.is_empty() { is_any_missing = true }
+    }
+
+    names = options.map(option => "--name {option.typed}").join(" ")
+    by_name = run_command("--keep 24 {names} logs {given}")
+    by_number = run_command("--keep 24 logs {numbers} {if is_any_missing { "999" } else { "" }}")
+    if not is_any_missing {
+      expect by_name == by_number
+      return
+    }
+
+    expect by_name.exit_code == by_number.exit_code and by_name.stdout.count("  passed\n") == 0
+    expect pids_in(by_name).trim_chars(ascii_set(" ?"))
+      == pids_in(by_number).trim_suffix("999").trim()
+    for pid in 98..=102 {
+      expect line_of(by_name, "{pid}") == line_of(by_number, "{pid}")
+    }
   })
 }
