@@ -77,6 +77,13 @@ fn run(options: Options) -> u8 {
       and (options.names.size > 0 or every pid in pids { options.pids.has(pid) })
   }
 
+  // Names are looked up once, before the first look, and that's what they pick from.
+  claim proc.census.calls.size <= 1 and picking.pick.calls.size <= 1
+  claim before proc.census() { options.names.size > 0 and look.take_look never called }
+  claim before picking.pick(_, _, census) {
+    options.names.is_empty() or last proc.census returned census
+  }
+
   // Times alone would make a log of any file, so they only order files that the user picked.
   claim before look.take_look(_, pattern, trust, _) {
     trust != :times or (options.pattern is some(chosen) and chosen == pattern)
@@ -99,20 +106,38 @@ fn run(options: Options) -> u8 {
     }
   }
 
-  // Nothing is passed unless every process that was named kept its number from the first look to
-  // the second, and was then surely beyond it, or had no log open and was last seen beyond it.
+  // Nothing is passed unless every process that was given by its number is beyond it.
   claim every findings.of(past, second, _, _, _) returned found {
-    first = past.first_look()
     every at, is_passed in found.is_passed {
-      every pid in options.pids {
-        not is_passed or any i, reader in second.readers {
-          reader.pid == pid
-            and first.readers[i].pid == pid
-            and findings.is_same_process(first.readers[i], reader)
-            and (findings.is_surely_beyond(reader, at) or past.last_saw_beyond(second, reader, at))
+      every pid in options.pids { not is_passed or is_beyond(pid, past, second, at) }
+    }
+  }
+
+  // So must be every process that has one of the names.
+  claim every findings.of(past, second, _, _, _) returned found {
+    every proc.census() returned census {
+      every at, is_passed in found.is_passed {
+        every name in options.names {
+          every each in census.running {
+            if is_passed and picking.has_name(each, name) { is_beyond(each.pid, past, second, at) }
+          }
         }
       }
     }
+  }
+
+  // A name that finds nobody, or may have missed somebody, lets nothing pass and rules out exit 0.
+  claim if succeeds {
+    every name in options.names {
+      last proc.census returned census
+        and last findings.of returned found
+        and (picking.is_found(name, census) or (result != 0 and not found.is_passed.has(true)))
+    }
+  }
+
+  // Otherwise no reader is reported as unseen.
+  claim before findings.of(_, _, _, _, unseen) {
+    last picking.pick returned picked and unseen == picked.unseen
   }
 
   // Nor is a log that a look within the window saw already rotated, and smaller than now.
@@ -211,6 +236,18 @@ fn run(options: Options) -> u8 {
   io.write_stdout(report.text(found))
   if found.has_warning() { return retention_warning }
   if found.is_anything_unknown() or is_unsaved { something_is_unknown } else { all_is_well }
+}
+
+// The process kept its number from the first look to the second, and was then surely beyond the
+// generation, or had no log open and was last seen beyond it.
+spec fn is_beyond(pid: Pid, past: Past, second: Look, at: Int) -> Bool {
+  first = past.first_look()
+  any i, reader in second.readers {
+    reader.pid == pid
+      and first.readers[i].pid == pid
+      and findings.is_same_process(first.readers[i], reader)
+      and (findings.is_surely_beyond(reader, at) or past.last_saw_beyond(second, reader, at))
+  }
 }
 
 // A reader that may have been replaced is remembered as it's reported, with no position.
