@@ -7,9 +7,9 @@ no help from the readers, and it changes nothing but its own history, if you ask
 
 ## Running it
 
-Build it with `stet release -o out/behind`. Give it the log folder and the readers' process numbers,
-as their user or as root. This example makes three generations, and a reader that's stuck in the
-second:
+Build it with `stet release -o out/behind`. Give it the log folder and the readers' process numbers
+or names, as their user or as root. This example makes three generations, and a reader that's stuck in
+the second:
 
     mkdir logs
     seq 1000 > logs/positions.log.2; touch -d '90 minutes ago' logs/positions.log.2
@@ -33,6 +33,7 @@ It looks twice, five seconds apart, and prints:
 
 | Option | What it says |
 |-|-|
+| `--name importer` | Every running process with this name is a reader. It may be repeated, and mixed with numbers |
 | `--interval 1m` | How long to watch. Make it longer than the pauses of a reader that works in batches |
 | `--keep 24` | Retention keeps this many rotated generations, as logrotate's `rotate 24` does |
 | `--max-age 48h` | Retention removes a generation this long after its last write |
@@ -42,13 +43,21 @@ It looks twice, five seconds apart, and prints:
 | `--history FILE` | Where to remember what this run and earlier ones saw |
 | `--window 10m` | How far back in the history to measure from, if that isn't 30 minutes |
 
-Names give the order, and logs whose times disagree with it are in doubt. If logs have swapped names,
-use `--trust times`. Any file can then pass for a log, so it's refused without `--match`. Give a
-pattern that leaves out lock files and the like.
+`behind --name importer --name billing logs` picks the processes whose `NAME` is exactly one of those,
+just before its first look. They follow any that were given by number. If no process has one of the
+names, its reader may only be restarting, so its position is unknown and nothing is passed:
+
+    PID   NAME      FILE     OFFSET  BACKLOG  BYTES/S  STATUS
+    4712  importer  pos.log   50000        0        0  caught up
+    ?     billing   ?             ?        ?        ?  position unknown: no running process has this name
+
+The logs' names give their order, and logs whose times disagree with it are in doubt. If logs have
+swapped names, use `--trust times`. Any file can then pass for a log, so it's refused without `--match`.
+Give a pattern that leaves out lock files and the like.
 
 It exits with 1 for a retention warning, or else with 3 if any of these is so, or else with 0. It
 exits with 2 if it couldn't measure at all.
-- A reader's position or speed is unknown or in doubt.
+- A reader's position or speed is unknown or in doubt. That includes a `--name` that picks nobody.
 - A rotated log that would be passed is still being written.
 - `--keep` or `--max-age` is given, and a reader has a compressed generation ahead of it. That counts
   at its size on disk, so the reader may need longer than it seems to.
@@ -67,7 +76,7 @@ Five seconds say little about a reader that works in bursts. With `--history`, e
 earlier ones saw. This line of a crontab runs it every five minutes, and prints the report, for cron to
 mail, unless all is well:
 
-    */5 * * * * report=$(behind --keep 24 --history /var/lib/behind/trucks /var/log/trucks $(pidof importer)) || echo "$report"
+    */5 * * * * report=$(behind --keep 24 --history /var/lib/behind/trucks --name importer /var/log/trucks) || echo "$report"
 
 The file is created if it's missing, but its folder has to exist. Keep it outside the log folder, and
 use a separate one for each folder, `--match` and `--trust`. Otherwise it's refused with exit 2, as is
@@ -93,6 +102,15 @@ hourly logs that's about half a megabyte, and as much again for each rotation am
 
 In these cases a log can be listed as passed too soon, or a backlog or a warning can be wrong.
 
+- **Names that share their first 15 bytes.** Linux keeps no more, so they can't be told apart.
+  `--name position-importer` also picks `position-import2`, and then doesn't notice if the importer
+  itself isn't running. Give such readers by number, or start them under shorter names.
+- **A script may go by its interpreter's name,** such as `python3`, as it does if it's started by
+  `python3 importer.py` or `#!/usr/bin/env python3`. Its own name then misses it, and the interpreter's
+  picks other scripts too. See what `ps -o comm= -p PID` says, or give it by number.
+- **One of several readers with the same name isn't running.** `--name` is content with those that are,
+  so a log can be passed while one restarts. So it can if /proc hides another user's process, as with
+  `hidepid=2`. Give each reader its own name, and run as root where processes are hidden.
 - **A reader that stops.** With `--history`, what it read earlier still counts toward its speed, so it
   may take a whole window to be warned about. Choose a window that's much shorter than retention.
 - **A reader that goes back unseen between looks.** It counts as beyond what it was last seen beyond,
@@ -119,11 +137,25 @@ In these cases a log can be listed as passed too soon, or a backlog or a warning
   compressed log with the same time takes its number. Don't touch rotated logs, and remove the oldest
   first.
 
+In these cases a log is held back needlessly.
+
+- **A new log that's given a removed one's inode.** If it's larger than that one was at a look within the
+  window, it may be `still being written` though it isn't. That ends once the look has left the window.
+- **Processes whose names can't be read,** as with `hidepid=1`. Any of them may be a reader, so a run with
+  `--name` passes nothing and doesn't exit with 0. Run it as root, or give numbers.
+
 ## What's proved
 
-The proofs start from the files, descriptors and start times that were found, and from the numbers
-and dates that were read from the names, and from the looks that were read from the history. They cover
-the runs that get as far as a report.
+The proofs start from the files, processes, descriptors and start times that were found, and from the
+numbers and dates that were read from the files' names, and from the looks that were read from the
+history. They cover the runs that get as far as a report.
+
+**Readers**
+- The processes that are looked at are those given by number, and those that were found running with the
+  same first 15 bytes as a `--name`. Each is looked at as one reader, by its number alone.
+- Processes are listed at most once, before the first look, and only with `--name`.
+- If a `--name` picks nobody, or a process's name couldn't be read, nothing is passed, the all-clear isn't
+  among the retention lines, and the exit code isn't 0.
 
 **Order**
 - Every listed file is a generation exactly once, however many names it has.
@@ -151,8 +183,8 @@ the runs that get as far as a report.
   one.
 
 **Passed logs**
-- A generation is passed only if every process on the command line was seen beyond it, and was the
-  same process at both looks.
+- A generation is passed only if every process that was given by number or picked by name was seen
+  beyond it, and was the same process at both looks.
 - A reader with no log open only counts as beyond a generation with `--history`, and if the latest look
   that placed it saw a process with the same start time surely beyond that very file, with the size and
   time that it has now. No look since may have found its position unknown for another reason.
@@ -189,6 +221,9 @@ The compiler checks that the program changes files in no other way, and it may s
 
 - Reading /proc and the folder, telling which descriptors are logs, and looking again during a
   rotation.
+- Finding the running processes and their names, leaving out the command itself, the order of the
+  readers, and refusing a bad `--name` or a command with no reader.
+- That a run by name prints the same report as a run by those numbers, and shares a history with it.
 - Reading numbers and dates from names, telling whether names are alike or compressed, choosing the
   series and its live log, and doubting ties and empty files.
 - That a file isn't put in doubt without a reason.
@@ -209,5 +244,6 @@ The compiler checks that the program changes files in no other way, and it may s
 The tests in src/ use a simulated machine, and compare backlogs, passed logs and warnings with plain
 models, within a run and over a series of them. The scripts in test/ use real processes, with logs that
 are renamed while they're measured, logs that have moved to another disk, runs that overlap or are
-killed, and a year of hourly logs. They also check that measuring moves no reader and touches no log.
-A reader in a container hasn't been tested, and NFS and reboots are only imitated.
+killed, processes that come and go while names are looked up, and a year of hourly logs. They also check
+that measuring moves no reader and touches no log. A reader in a container hasn't been tested, and NFS,
+reboots and names that can't be read are only imitated.
