@@ -146,13 +146,16 @@ In these cases a log is held back needlessly.
 
 ## What's proved
 
-The proofs start from the files, processes, descriptors and start times that were found, and from the
-numbers and dates that were read from the files' names, and from the looks that were read from the
-history. They cover the runs that get as far as a report.
+The proofs cover the runs that get as far as a report. They take on trust what was read: the files,
+the numbers and dates in their names, the processes and their descriptors, and the history.
+
+A *look* is one reading of the folder and the readers, and each run takes two. A *sighting* is a look
+that found a reader's position. A *series* is one log's numbered or dated names. Below, every listed
+file counts as a log, even one that's in doubt and may be a lock file or the like.
 
 **Readers**
-- The processes that are looked at are those given by number, and those that were found running with the
-  same first 15 bytes as a `--name`. Each is looked at as one reader, by its number alone.
+- The readers are the processes that were given by number, and those found running whose names match a
+  `--name` in the first 15 bytes. Each counts once, and is measured the same way however it was picked.
 - Processes are listed at most once, before the first look, and only with `--name`.
 - If a `--name` picks nobody, or a process's name couldn't be read, nothing is passed, the all-clear isn't
   among the retention lines, and the exit code isn't 0.
@@ -164,8 +167,8 @@ history. They cover the runs that get as far as a report.
   With `--trust times`, or with no series, they're in order of time.
 - Where names give the order, a file that's named otherwise is in doubt. So are two that aren't empty
   and whose names and times disagree, unless names are trusted.
-- Where names give no order, two files with data are only both free of doubt if their names are alike
-  and the older one's has a number, or if times are trusted.
+- Where names give no order and times aren't trusted, at least one of any two files with data is in
+  doubt, unless their names are alike and the older one's has a number.
 - Nothing is measured with `--trust times` unless `--match` was given.
 
 **Backlogs**
@@ -173,8 +176,7 @@ history. They cover the runs that get as far as a report.
   folder is recognized by its device and inode, and not by its name. A later log that has been removed
   with no compressed copy counts once, if the reader has it open.
 - A reader is never put beyond a generation that it has open and hasn't finished.
-- A reader with no log open has an unknown position. Any listed file counts as a log here, even one
-  in doubt.
+- A reader that's found with no log open has an unknown position.
 - Adding one to every log's number and starting an empty live log changes no backlog. That's for a
   folder with only those logs, and without `--trust times`. It holds whatever the logs' times are.
 - Nor does any other renaming under `--trust times`, if the logs' times all differ and the live name
@@ -185,30 +187,34 @@ history. They cover the runs that get as far as a report.
 **Passed logs**
 - A generation is passed only if every process that was given by number or picked by name was seen
   beyond it, and was the same process at both looks.
-- A reader with no log open only counts as beyond a generation with `--history`, and if the latest look
-  that placed it saw a process with the same start time surely beyond that very file, with the size and
-  time that it has now. No look since may have found its position unknown for another reason.
-- Nothing is passed while a reader is at a file whose place is in doubt, or has yet to finish one.
-- The last generation in that order is never passed, and nor is one whose place is in doubt, or one
-  that the first look, or another within the window, saw already rotated and smaller than now. Any
-  other is, once every reader is surely beyond it.
+- A reader with no log open only counts as beyond a generation with `--history`. Its latest sighting
+  must have been surely beyond that file, whose size and time mustn't have changed. It must be the same
+  process, and its position mustn't have been unknown since for any other reason.
+- Nothing is passed while a reader is at a file whose place is in doubt, or has one open that it hasn't
+  finished.
+- The last generation is never passed, and nor is one whose place is in doubt. Nor is one that was
+  already rotated at the run's first look, or at another within the window, and has grown since. Any
+  other is passed once every reader is surely beyond it.
 
 **Retention**
-- If a speed is measured and the reader's log is in the folder, it's the bytes between the two offsets
-  over the time between the two sightings.
-- It's measured from the earliest sighting by an earlier run that gives a speed, is within the window,
-  is of a process with the same number and start time, and hasn't been followed by a move backward or
-  been forgotten. If there's none, it's measured from the run's first look.
+- For a reader whose log is in the folder, a speed is the bytes between two sightings over the time
+  between them. It isn't proved that the reader read those bytes. They include any file in between, and
+  the earlier sighting may be in a file that's in doubt, or whose inode has since been reused. So a speed
+  can be wrong, and the warnings and exit codes below go by it (REVIEWS.md, bugs 1 and 3).
+- A speed is measured from the earliest usable sighting within the window, or else from the run's first
+  look. A sighting isn't used if it's of another process, if it has been forgotten, or if the reader was
+  seen to move backward since.
 - No generation is forecast to last longer than `--keep` or `--max-age` lets it, taking the next
   rotation to be one period after the last write to the newest rotated log. Where names give the
   order, they say which log that is.
-- If a reader's position and speed are known, and it won't reach a later generation that isn't empty
-  in that time, the report has a warning that names the reader, and the exit code is 1. That goes by
-  the order above and by sizes on disk.
-- With `--keep` or `--max-age`, the exit code isn't 0 and the all-clear isn't among the retention
-  lines if a reader's backlog counts a later log whose name says that it's compressed.
-- The exit code is 0 only if there's no warning, every position and speed is known and not in doubt,
-  no log was kept from passing by its growth, and any history was saved.
+- If a reader's position and speed are known, and at that speed it won't reach a later generation in
+  time, the report has a warning that names the reader, and the exit code is 1. That goes by the order
+  above and by sizes on disk, and leaves out empty generations.
+- With `--keep` or `--max-age`, a compressed log ahead of a reader rules out the all-clear and exit 0.
+  That's only proved for names that end in `.gz`, `.bz2`, `.xz`, `.zst`, `.lz4`, `.Z` or `.zip`. Others
+  aren't recognized (REVIEWS.md, bug 2).
+- The exit code is 0 only if there's no warning, every reader has a speed and a position that isn't in
+  doubt at the second look, no log is `still being written`, and any history was saved.
 
 **The history**
 - Without `--history`, no earlier look counts, and nothing is written.
