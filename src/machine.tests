@@ -96,12 +96,17 @@ pub fn move_reader(pid: Int, name: Str, offset: Int) {
 }
 
 // Runs the command, and makes a change between its two looks.
-pub fn run_during(arguments: Str, change: fn()) -> CommandResult {
+pub fn run_during(arguments: Str, change: fn(), delay: Duration = 1s) -> CommandResult {
   process = start_command(arguments)
-  wait(1s)
+  wait(delay)
   change()
   exit_code = process.wait_for_exit(1h) else panic("the command ends")
   CommandResult { exit_code, stdout: process.stdout() }
+}
+
+// The same, with the looks a second apart.
+pub fn run_briefly(arguments: Str, change: fn()) -> CommandResult {
+  run_during("--interval 1s {arguments}", change, 500ms)
 }
 
 // The output's line that starts with this word, with single spaces between its columns.

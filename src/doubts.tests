@@ -1,0 +1,41 @@
+// These tests run the real main on folders whose names and times don't tell the same story.
+import sim
+import server/scenarios
+import ./machine { line_of, run_briefly, seek, start_reader, write_log }
+import ./main
+
+// The logs have 100,000 bytes each and are an hour apart. The last was written just now.
+fn with_hourly_logs(names: [Str], scene: fn()) {
+  sim.set_max_delay(0ms)
+  scenarios.run(main.main, autostart: false, () => {
+    for at, name in names { write_log(name, 100_000, 1h * (names.size - 1 - at)) }
+    scene()
+  })
+}
+
+test "a late write puts numbered logs in doubt, where their names form no series" with scenarios {
+  listed = each(
+    "pos-0001.log pos-0002.log pos-0003.log pos-0004.log pos-0005.log",
+    "pos.4.log pos.3.log pos.2.log pos.1.log pos.log",
+    "pos.log.1799323200 pos.log.1799326800 pos.log.1799330400 pos.log.1799334000 pos.log",
+  )
+  names = listed.words().list()
+  with_hourly_logs(names, () => {
+    start_reader(11, names[0], 20_000)
+    before = run_briefly("--keep 4 logs 11", () => seek(11, 20_100))
+    expect line_of(before, "11").starts_with("11 importer {names[0]} 20100 479900 ")
+    expect not before.stdout.contains("in doubt") and before.exit_code == 0
+
+    write_log(names[0], 100_100, -1s)
+    write_log(names[4], 100_100, -2s)
+    seek(11, 20_000)
+    after = run_briefly("--keep 4 logs 11", () => seek(11, 20_100))
+    expect after.stdout.count("Z  passed\n") == 0 and after.exit_code == 3
+    expect after.stdout.count("place in doubt: names and times disagree") == 5
+    expect line_of(after, "11").starts_with("11 importer {names[0]} 20100 180100 ")
+
+    seek(11, 20_000)
+    trusted = run_briefly("--keep 4 --trust times --match pos* logs 11", () => seek(11, 20_100))
+    expect trusted.stdout.count("Z  passed\n") == 3 and trusted.exit_code == 0
+  })
+}
