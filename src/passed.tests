@@ -57,6 +57,9 @@ table Naming | of: fn(Int) -> Text {
   infix      | infix_name
   padded     | padded_name
   epoch      | epoch_name
+  counted    | counted_name
+  in_parts   | name_in_parts
+  huge       | huge_name
 }
 
 fn numbered_name(age: Int) -> Text { "a.log.{age}" }
@@ -64,6 +67,9 @@ fn dated_name(age: Int) -> Text { "a-2027-01-01-{23 - age}.log" }
 fn infix_name(age: Int) -> Text { "a.{age}.log.gz" }
 fn padded_name(age: Int) -> Text { "a.log.{age.zero_pad(3)}" }
 fn epoch_name(age: Int) -> Text { "a-{1_803_891_600 - 3600 * age}.log" }
+fn counted_name(age: Int) -> Text { "a-{12 - age}.log{if age > 1 { ".bz2" } else { "" }}" }
+fn name_in_parts(age: Int) -> Text { "a-{(23 - age) / 3}-{(23 - age) % 3}.log" }
+fn huge_name(age: Int) -> Text { "a-{"9".repeat(30)}{9 - age}.log" }
 
 type Few = Int where 0 <= it <= 4
 
@@ -99,4 +105,33 @@ test "a file that isn't a log takes its reader beyond nothing, however the logs 
   reader = position.locate(history, [opened])
   expect not find(history.generations, [reader]).has(true)
   expect reader is :known(place, _) and not place.is_sure
+}
+
+type Several = Int where 3 <= it <= 4
+
+// The reader's own log may have been removed, and the live one may be missing.
+test "a late write to any one log gets no unread log passed, however the logs are numbered" (
+  naming: Naming,
+  rotated: Several,
+  current: Few,
+  written: Few,
+  age: Few,
+  trusts_names: Bool,
+) {
+  var logs = hourly_logs(naming, rotated)
+  if each(true, false) { _ = logs.pop() }
+  logs[written % logs.size].modified += 1h * age + each(0m, 30m)
+
+  at = current % logs.size
+  already_read = logs[..at].map(file => file.id)
+  opened = if each(true, false) {
+    removed_log(logs.remove(at), 0)
+  } else {
+    open_log(logs[at].id.inode, 0)
+  }
+
+  history = generations.order(logs, if trusts_names { :names } else { none })
+  for place, is_passed in find(history.generations, [position.locate(history, [opened])]) {
+    expect not is_passed or already_read.has(history.generations[place].file.id)
+  }
 }
