@@ -26,6 +26,8 @@
 9. What was seen of one process never counts for another, even with the same number, or after a reboot.
 10. Runs that overlap or are killed may lose sightings, but never damage the history.
 11. A process that I pick by name gets the same figures as it would by its number.
+12. Unless I say what to trust, a late write to one old log never makes an unread log passed, outside
+    README.md's limits.
 
 ## Other rules
 ### Picking readers
@@ -58,6 +60,10 @@
 - With no such series and no `--trust times`, every file is in doubt unless those with data look like
   one log's: their names differ only in numbers, and only the newest may have none. `--trust names`
   can't order them, so it leaves them in doubt too. Separate logs with such names are taken for one.
+- With no such series and no `--trust times`, every file is also in doubt if the numbers in the names of
+  those with data both rise and fall, in order of time. Several in a name are compared from the left, and
+  a name that runs out first is the lower. A compressor's suffix has none. The newest is left out if it
+  only has numbers that all the others begin with, as `depot7.log` does after `depot7-0001.log`.
 - A file in doubt counts in backlogs, but is never passed. While a reader is in one, or has one open
   that it hasn't finished, nothing is passed.
 
@@ -67,7 +73,9 @@
   it also has the very next one open.
 - A log that was removed from the folder is still a position while it's open. It's placed by its time,
   but in a series never after a log that's named as a later one. If its time would put it there, its
-  place is in doubt.
+  place is in doubt. With no series and no `--trust times`, so it is if its time puts it after another
+  log, and the numbers both rise and fall with its last name among them. If it has a compressed copy,
+  that name follows the copy's, and the later logs are left out.
 - A removed log's compressed copy is neither passed nor counted in that reader's backlog. Another
   removed log that it has open counts once, if it's later or was last written at the same time.
 - A compressed copy is only recognized if it kept the log's time, as gzip and xz do. Otherwise it

@@ -176,9 +176,27 @@ fn order_by_times(generations: [Generation], trust: Trust?) -> List<Generation> 
   if ordered.find_last_where(each => each.file.size > 0) is some(newest)
       and not times_can_place(ordered[newest].file, ordered[..newest], trust) {
     doubt_all(edit ordered, :no_order)
+  } else if trust != :times and not numbers_run_one_way(names_with_data(ordered)) {
+    doubt_all(edit ordered, :disputed)
   }
 
   ordered
+}
+
+fn names_with_data(generations: [Generation]) -> List<Text> {
+  generations.filter(each => each.file.size > 0).map(each => each.file.name)
+}
+
+// Nobody knows whether such names count up or down, but a late write makes them seem to do both.
+// The last may be the live name, which only has the numbers that they all begin with, if any.
+fn numbers_run_one_way(in_order: [Text]) -> Bool {
+  var numbers = in_order.map(name => names.numbers(name))
+  if numbers.last() is some(newest) and numbers.all(each => each.starts_with(newest)) {
+    _ = numbers.pop()
+  }
+
+  numbers.retain(each => not each.is_empty())
+  numbers.is_sorted() or numbers.reversed().is_sorted()
 }
 
 // Whether its time is enough to put a file after these. One whose name isn't like theirs may be a
@@ -499,13 +517,30 @@ pub fn History.gap_of(self, removed: LogFile) -> Gap {
   named = classify(removed, @series)
   end = @generations.find_where(each => is_named_later(each, named)) else @generations.size
   if @generations[..end].find_where(each => is_compressed_copy(each.file, removed)) is some(at) {
-    return Gap { earlier: at, later_from: at + 1, is_sure: @surely_follows(named, at) }
+    // Rotations may have renumbered the copy since, so the later names say nothing.
+    is_sure = @surely_follows(named, at) and @numbers_allow(@generations[..=at], removed, [])
+    return Gap { earlier: at, later_from: at + 1, is_sure }
   }
 
   is_disputed = @generations[end..].any(each => is_written_before(each, removed))
   last_earlier = @generations[..end].find_last_where(each => is_written_before(each, removed))
   earlier = if last_earlier is some(at) { at + 1 } else { 0 }
-  Gap { earlier, later_from: earlier, is_sure: not is_disputed and @surely_follows(named, earlier) }
+  is_sure = not is_disputed
+    and @surely_follows(named, earlier)
+    and @numbers_allow(@generations[..earlier], removed, @generations[earlier..])
+  Gap { earlier, later_from: earlier, is_sure }
+}
+
+// With no series, a late write moves a removed log just as it does one in the folder. It can't have
+// moved one that comes first, whose last name may be several rotations old.
+fn History.numbers_allow(
+  self,
+  before: [Generation],
+  removed: LogFile,
+  after: [Generation],
+) -> Bool {
+  if @series is not none or @trust == :times or before.is_empty() { return true }
+  numbers_run_one_way(names_with_data(before) + [removed.name] + names_with_data(after))
 }
 
 spec fn has_older_data(generation: Generation, removed: LogFile) -> Bool {

@@ -58,8 +58,34 @@ test "names that say nothing are ordered by time" {
 }
 
 test "names that differ only in their numbers are ordered by time, even beside an empty file" {
-  logs = [log("w1", 1, 5, 0s), log("lock", 2, 0, 1m), log("w2", 3, 5, 1h), log("w3", 4, 5, 1h)]
-  expect summary(logs) == "w2:tie w3:tie lock:empty w1"
+  older = [log("lock", 2, 0, 1m), log("w2", 3, 5, 1h), log("w3", 4, 5, 1h)]
+  expect summary(older + [log("w4", 1, 5, 0s)]) == "w2:tie w3:tie lock:empty w4"
+  expect summary(older + [log("w1", 1, 5, 0s)])
+    == "w2:disputed w3:disputed lock:disputed w1:disputed"
+}
+
+// The logs have data, and were written in this order.
+fn is_any_doubted(in_order: Str) -> Bool {
+  listed = in_order.words().list()
+  logs = List.filled_by(listed.size, at => log(listed[at], at, 5, 1h * (listed.size - at)))
+  order(logs, none).generations.any(each => each.doubt is not none)
+}
+
+test is_any_doubted {
+  "w1 w2 w10 w"       => false
+  "w10 w2 w1 w"       => false
+  "w2 w1 w10 w"       => true
+  "w2 w2.gz w1"       => false
+  "w1 w2 w2.gz w1.gz" => true
+  "w1-9 w2-0 w2-1"    => false
+  "w1 w2-1 w2"        => true
+  "w7-1 w7-2 w7-3 w7" => false
+  "w7-1 w7-2 w7 w7-3" => true
+}
+
+test "an empty file's number says nothing" {
+  logs = [log("w1", 1, 5, 3h), log("w9", 2, 0, 2h), log("w2", 3, 5, 1h), log("w3", 4, 5, 0s)]
+  expect summary(logs) == "w1 w9:empty w2 w3"
 }
 
 test "a file with two names counts once" {

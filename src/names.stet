@@ -38,6 +38,19 @@ pub fn stem(name: Str) -> List<u8> {
 // In any scheme, only the live log can do without one.
 pub fn has_number(name: Str) -> Bool { uncompressed(name).find_in(digits) is not none }
 
+// A count of digits and then those digits, with no leading zeros. That sorts as the number does,
+// however long it is.
+pub type Number = (Int, List<u8>)
+
+// The name's numbers, from the left.
+pub fn numbers(name: Str) -> List<Number> {
+  runs = uncompressed(name).bytes.split_where(byte => not digits.has(byte))
+  runs.filter(run => not run.is_empty()).map(run => {
+    significant = run[run.skip(0, "0")..]
+    (significant.size, copy significant)
+  })
+}
+
 // A long number or a padded one usually counts upward, so it isn't taken for a count of rotations.
 fn parse_numbered(name: Str) -> RotatedName? {
   (live_name, suffix) = name.cut_last('.')

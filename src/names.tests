@@ -45,6 +45,18 @@ test has_number {
   "a.log.bz2" => false
 }
 
+fn has_lower_numbers(first: Str, second: Str) -> Bool { numbers(first) < numbers(second) }
+
+test has_lower_numbers {
+  "a-9.log", "a-10.log"     => true
+  "a-0009.log", "a-10.log"  => true
+  "a-1.log", "a-01.log"     => false
+  "a-0.log", "a-1.log"      => true
+  "a-1-99.log", "a-2-0.log" => true
+  "a-2-0.log", "a-2-1.log"  => true
+  "a-1.log", "a-1.log.bz2"  => false
+}
+
 type Hours = Int where 0 <= it < 100_000
 
 fn hourly_name(hours: Hours) -> Text {

@@ -87,6 +87,19 @@ test "a removed file is placed for sure only if its name and its time agree" {
   expect not history.gap_of(log("scratch", 8, 9, 1h)).is_sure
 }
 
+test "with no series, its number has to agree too" {
+  logs = [log("a.4.log", 1, 9, 4h), log("a.3.log.gz", 2, 9, 3h), log("a.1.log", 3, 9, 1h)]
+  (name, age, is_sure) = each(
+    ("a.2.log", 2h, true),
+    ("a.5.log", 2h, false),
+    ("a.1.log", 5h, true),   // It's the oldest, under a name that it had long ago.
+    ("a.1.log", 3h, true),   // Its copy has been renumbered.
+    ("a.5.log", 3h, false),  // A late write gave it the time of a later log.
+  )
+  expect generations.order(logs, none).gap_of(log(name, 8, 9, age)).is_sure == is_sure
+  expect generations.order(logs, :times).gap_of(log(name, 8, 9, age)).is_sure
+}
+
 table Naming  | of: fn(Int, Int) -> Text {
   numbered    | numbered_name
   dated       | dated_name
