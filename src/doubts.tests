@@ -1,7 +1,7 @@
 // These tests run the real main on folders whose names and times don't tell the same story.
 import sim
-import server/scenarios
-import ./machine { line_of, run_briefly, seek, start_reader, write_log }
+import server/scenarios { run_command }
+import ./machine { line_of, rename, run_briefly, seek, start_reader, with_position_logs, write_log }
 import ./main
 
 // The logs have 100,000 bytes each and are an hour apart. The last was written just now.
@@ -37,5 +37,42 @@ test "a late write puts numbered logs in doubt, where their names form no series
     seek(11, 20_000)
     trusted = run_briefly("--keep 4 --trust times --match pos* logs 11", () => seek(11, 20_100))
     expect trusted.stdout.count("Z  passed\n") == 3 and trusted.exit_code == 0
+  })
+}
+
+test "a plain name that the writer has abandoned isn't surely the newest" with scenarios {
+  dated = ["pos-2027010712.log", "pos-2027010713.log", "pos-2027010714.log", "pos-2027010715.log"]
+  with_hourly_logs(dated, () => {
+    write_log("pos.log", 100_000, 270m)
+    start_reader(11, "pos.log", 100_000)
+    doubted = run_command("--interval 1s --keep 24 logs 11")
+    expect doubted.stdout.count("Z  passed\n") == 0 and doubted.exit_code == 3
+    expect line_of(doubted, "pos.log").ends_with("Z place in doubt: names and times disagree")
+    expect doubted.stdout.count("place in doubt") == 1
+
+    by_times = run_command("--interval 1s --keep 24 --trust times --match pos* logs 11")
+    expect by_times.stdout.lines()[1].starts_with("pos.log ")
+    expect line_of(by_times, "11").starts_with("11 importer pos.log 100000 400000 ")
+    expect by_times.stdout.count("Z  passed\n") == 0 and not by_times.stdout.contains("in doubt")
+    expect by_times.stdout.contains("11 is set to miss 4 generations") and by_times.exit_code == 1
+
+    by_names = run_command("--interval 1s --keep 24 --trust names logs 11")
+    expect by_names.stdout.count("Z  passed\n") == 4 and by_names.exit_code == 0
+  })
+}
+
+test "nor is one that has been given to an old log" with scenarios {
+  with_position_logs(() => {
+    rename("logs/pos.log", "newest")
+    rename("logs/pos.log.4", "logs/pos.log")
+    rename("newest", "logs/pos.log.4")
+    start_reader(11, "pos.log", 20_000)
+    doubted = run_command("--interval 1s logs 11")
+    expect line_of(doubted, "Nothing").ends_with("11 is in a file whose place is in doubt.")
+    expect doubted.exit_code == 3
+
+    by_times = run_command("--interval 1s --trust times --match pos* logs 11")
+    expect line_of(by_times, "11").starts_with("11 importer pos.log 20000 430000 ")
+    expect by_times.stdout.count("Z  passed\n") == 0
   })
 }
