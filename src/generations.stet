@@ -45,6 +45,10 @@ pub fn order(logs: [LogFile], trust: Trust?) -> History {
   // is and the two look like generations of one log. Otherwise one may not be a log at all.
   claim if result.series is none and trust != :times { doubts_unrelated(result.generations, trust) }
 
+  // Unless names are trusted, the live name alone doesn't put a file with data surely after two
+  // of its series' logs that have newer data.
+  claim trust == :names or doubts_abandoned(result.generations)
+
   series = main_series(logs)
   unordered = without_aliases(classify_all(logs, series))
   if series is none or trust == :times {
@@ -108,6 +112,22 @@ spec fn doubts_disputes(generations: [Generation]) -> Bool {
       not is_dispute(a, b) or (a.doubt is not none and b.doubt is not none)
     }
   }
+}
+
+spec fn doubts_abandoned(generations: [Generation]) -> Bool {
+  every live in generations {
+    if live.is_live and is_sure_with_data(live) {
+      every a in generations {
+        every b in generations {
+          if has_newer_data(a, live) and has_newer_data(b, live) { a.file.id == b.file.id }
+        }
+      }
+    }
+  }
+}
+
+spec fn has_newer_data(rotated: Generation, live: Generation) -> Bool {
+  rotated.rank is not none and rotated.file.size > 0 and rotated.file.modified > live.file.modified
 }
 
 spec fn is_dispute(a: Generation, b: Generation) -> Bool {
