@@ -52,6 +52,9 @@
   `a-2027-01-07.log` count forward. The largest such series is the log, and its plain name comes last.
 - In a series, names give the order, and backlogs and forecasts follow it. Files whose names and
   times of last write disagree are in doubt, unless names are trusted.
+- A series' plain-named file that has data is in doubt if two or more of the series' logs with data were
+  written after it. It still comes last, and puts no other file in doubt. With `--trust times` it's placed
+  by its time instead, and `--trust names` believes its name.
 - A file that's named otherwise is placed by its time, and its place is in doubt. The live log comes
   after it until that's rotated, and may then come before it.
 - With no such series, or with `--trust times`, times give the order. Ties and empty files are in doubt.

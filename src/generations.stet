@@ -16,7 +16,7 @@ pub table Doubt | reason: Str {
 pub data Generation {
   file: LogFile,
   rank: Rank? = none,     // what its name says, if it's in the log's series
-  is_live: Bool = false,  // it has the name that the log has before it's rotated
+  is_live: Bool = false,  // it has the log's name before rotation, unless times overrule that
   doubt: Doubt? = none,
 }
 
@@ -50,7 +50,7 @@ pub fn order(logs: [LogFile], trust: Trust?) -> History {
   claim trust == :names or doubts_abandoned(result.generations)
 
   series = main_series(logs)
-  unordered = without_aliases(classify_all(logs, series))
+  unordered = question_live_name(without_aliases(classify_all(logs, series)), trust)
   if series is none or trust == :times {
     return History { generations: order_by_times(unordered, trust), series: none, trust }
   }
@@ -179,6 +179,32 @@ fn without_aliases(generations: [Generation]) -> List<Generation> {
   kept
 }
 
+// A log may be written to after the next has begun, but if two are newer than the file with the
+// live name, the writer has probably left that behind.
+fn question_live_name(generations: [Generation], trust: Trust?) -> List<Generation> {
+  claim result.map(each => each.file) == generations.map(each => each.file)
+  claim trust == :names or doubts_abandoned(result)
+  claim result.map(each => each.rank) == generations.map(each => each.rank)
+  claim every at, each in result { generations[at].is_live or not each.is_live }
+
+  generations.map(each => {
+    if not is_abandoned(each, generations) { return each }
+    match trust {
+      none => Generation { ..each, doubt: :disputed }
+      some(:times) => Generation { ..each, is_live: false }
+      some(:names) => each
+    }
+  })
+}
+
+fn is_abandoned(live: Generation, generations: [Generation]) -> Bool {
+  live.is_live
+    and live.file.size > 0
+    and generations.count(each => {
+      each.rank is not none and each.file.size > 0 and each.file.modified > live.file.modified
+    }) >= 2
+}
+
 // The live file always comes last, since a writer may go on writing to the one before it until it's
 // told to reopen. For the same reason, an empty file's time only says when it was made.
 fn order_by_times(generations: [Generation], trust: Trust?) -> List<Generation> {
@@ -237,6 +263,7 @@ fn order_by_names(generations: [Generation], checks_times: Bool) -> List<Generat
   claim is_in_order(result, :names)
   claim if times_agree(result) { is_in_order(result, :times) }
   claim doubts_strays(result) and (not checks_times or doubts_disputes(result))
+  claim if doubts_abandoned(generations) { doubts_abandoned(result) }
 
   var rotated = sorted_by_rank(generations.filter(each => each.rank is not none))
   prove every each in rotated { each.rank is not none and not each.is_live }
@@ -261,7 +288,19 @@ fn order_by_names(generations: [Generation], checks_times: Bool) -> List<Generat
   prove every each in merged { each.rank is none or rotated.has(each) }
   prove not checks_times or doubts_disputes(merged)
   prove if times_agree(merged + live) { times_agree(rotated) }
+  proof live_keeps_its_doubt(generations, merged + live)
   merged + live
+}
+
+proof fn live_keeps_its_doubt(was: [Generation], now: [Generation]) {
+  require is_permutation(undoubted(now), undoubted(was))
+  require every each in now { not each.is_live or was.has(each) }
+
+  claim if doubts_abandoned(was) { doubts_abandoned(now) }
+
+  prove every each in now {
+    was.any(own => own.file == each.file and own.rank == each.rank)
+  }
 }
 
 fn sorted_by_rank(rotated: [Generation]) -> List<Generation> {

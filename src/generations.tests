@@ -24,6 +24,25 @@ test "a late write to a rotated file doesn't make it the newest" {
   expect summary(logs, each(none, :names, :times)) == "a.1 a"
 }
 
+test "the live name is in doubt once two of its logs have newer data" {
+  logs = [log("a", 1, 5, 3h), log("a.2", 2, 5, 2h), log("a.1", 3, 5, 1h)]
+  expect summary(logs) == "a.2 a.1 a:disputed"
+  expect summary(logs, :names) == "a.2 a.1 a"
+  expect summary(logs, :times) == "a a.2 a.1"
+}
+
+test "it isn't for an empty log, a tie, a second name or a stray, or if it's empty itself" {
+  (size, other) = each(
+    (5, log("a.2", 2, 0, 2h)),
+    (5, log("a.2", 2, 5, 3h)),
+    (5, log("a.2", 3, 5, 1h)),
+    (5, log("notes", 2, 5, 2h)),
+    (0, log("a.2", 2, 5, 2h)),
+  )
+  logs = [log("a", 1, size, 3h), other, log("a.1", 3, 5, 1h)]
+  expect summary(logs, each(none, :times)).ends_with(" a")
+}
+
 test "an empty file casts no doubt on the one before it" {
   expect summary([log("a.1", 1, 0, 61m), log("a.2", 2, 5, 60m)]) == "a.2 a.1:disputed"
   expect summary([log("a.1", 1, 0, 60m), log("a.2", 2, 5, 60m)]) == "a.2 a.1"
