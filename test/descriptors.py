@@ -5,7 +5,7 @@ import subprocess
 import sys
 
 sys.dont_write_bytecode = True
-from rig import Report, at, four_logs, holding, other_disk, write_log
+from rig import HOUR, Report, at, four_logs, holding, other_disk, write_log
 
 NO_LOG = "? ? ? ? position unknown: it has no log open"
 
@@ -82,6 +82,28 @@ def a_compressed_copy_is_not_passed(logs):
         report = Report(logs, [reader])
         report.expect(reader, "a.2 (removed) 100 134")
         assert report.passed() == ["a.3"], report.text
+
+
+def nor_is_one_whose_log_then_got_a_late_write(logs):
+    logs = f"{logs}/usual"
+    write_log(f"{logs}/pos.log", 50_000, 0)
+    for number in range(1, 5):
+        write_log(f"{logs}/pos.log.{number}", 100_000, (number - 0.5) * HOUR)
+
+    with holding(at(f"{logs}/pos.log.1", 100)) as reader:
+        with open(f"{logs}/pos.log.1", "ab") as writer:
+            subprocess.run(["gzip", f"{logs}/pos.log.1"], check=True)
+            writer.write(b"x" * 100)
+        with open(f"{logs}/pos.log", "ab") as writer:
+            writer.write(b"x" * 10)
+        for old, new in [(".4", ".5"), (".3", ".4"), (".2", ".3"), (".1.gz", ".2.gz"), ("", ".1")]:
+            os.rename(f"{logs}/pos.log{old}", f"{logs}/pos.log{new}")
+        write_log(f"{logs}/pos.log", 0, 0)
+        report = Report(logs, [reader])
+
+    report.expect(reader, "pos.log.1 (removed) 100 150010")
+    assert report.passed() == ["pos.log.5", "pos.log.4", "pos.log.3"], report.text
+    assert "Passed by every reader: 3 generations, 300,000 bytes." in report.text, report.text
 
 
 def a_file_removed_elsewhere_is_not_a_log(logs):
@@ -173,6 +195,7 @@ for check in [
     a_removed_log_is_still_a_position,
     removing_a_touched_log_changes_no_backlog,
     a_compressed_copy_is_not_passed,
+    nor_is_one_whose_log_then_got_a_late_write,
     a_file_removed_elsewhere_is_not_a_log,
     a_log_that_moved_away_hides_the_position,
     a_log_on_another_disk_hides_the_position,
