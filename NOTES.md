@@ -82,7 +82,10 @@
 - A removed log's compressed copy is neither passed nor counted in that reader's backlog. Another
   removed log that it has open counts once, if it's later or was last written at the same time.
 - A compressed copy is only recognized if it kept the log's time, as gzip and xz do. Otherwise it
-  counts as a later generation, which makes the backlog too large and can cause a needless warning.
+  may count as a later generation, which makes the backlog too large and can cause a needless warning.
+- While a reader is in a removed log whose compressed copy isn't recognized, or has one open that it hasn't
+  finished, no compressed generation is passed. Nor does such a sighting let one be passed later. That
+  includes a log that never had a copy, and by itself it doesn't change the exit code.
 - A position is also unknown if the offset is past the end of the file, if the reader has a rotated
   log of this name open in another folder, or if another process takes its number meanwhile. That
   can't be ruled out for a reader whose descriptors couldn't be read at the first look.

@@ -7,7 +7,7 @@ import ./pace { Speed }
 import ./passed
 import ./past { LastSeen, Past }
 import ./picking { Unseen }
-import ./position { Unknown }
+import ./position { Unknown, is_clear_of }
 import ./retention { Risk, Schedule }
 
 pub data Progress {
@@ -48,7 +48,7 @@ pub fn of(past: Past, second: Look, schedule: Schedule, now: Moment, unseen: [Un
   claim every at, is_passed in result.is_passed {
     if is_passed {
       every reader in second.readers {
-        is_surely_beyond(reader, at) or past.last_saw_beyond(second, reader, at)
+        is_surely_beyond(second, reader, at) or past.last_saw_beyond(second, reader, at)
       }
     }
   }
@@ -143,11 +143,12 @@ pub fn of(past: Past, second: Look, schedule: Schedule, now: Moment, unseen: [Un
   prove readers.is_empty() or positions.size + recalled.size > 0
   prove every at in 0..generations.size {
     every each in readers {
-      if is_surely_beyond(each.reader, at) or past.last_saw_beyond(second, each.reader, at) {
+      if is_surely_beyond(second, each.reader, at)
+          or past.last_saw_beyond(second, each.reader, at) {
         if each.last_seen is some(seen) {
           seen.is_beyond[at]
         } else {
-          is_surely_beyond(each.reader, at)
+          is_surely_beyond(second, each.reader, at)
         }
       }
     }
@@ -228,12 +229,13 @@ spec fn is_left_by_all(found: Findings, past: Past, second: Look, at: Int) -> Bo
     and not found.readers.is_empty()
     and found.unseen.is_empty()
     and every each in found.readers {
-      is_surely_beyond(each.reader, at) or past.last_saw_beyond(second, each.reader, at)
+      is_surely_beyond(second, each.reader, at) or past.last_saw_beyond(second, each.reader, at)
     }
 }
 
-pub spec fn is_surely_beyond(reader: Reader, at: Int) -> Bool {
-  reader.position is :known(place, _) and place.is_sure and at < place.earlier
+pub spec fn is_surely_beyond(second: Look, reader: Reader, at: Int) -> Bool {
+  generation = second.history.generations.get(at) else return false
+  reader.position is :known(place, _) and is_clear_of(place, at, generation)
 }
 
 pub spec fn is_same_process(before: Reader, after: Reader) -> Bool {

@@ -56,3 +56,21 @@ test "the copy of a log that a reader hasn't finished is never passed, then or l
   if later is some(other) and other < age { opened.push(open_log(other, 0)) }
   expect not passed_names(logs, opened, closes, trust).has(name)
 }
+
+test "only compressed logs are held back, and only while a removed log has no recognized copy" {
+  logs = [
+    log("a.4.gz", 4, 9, 4h),
+    log("a.3", 3, 9, 3h),
+    log("a.2.gz", 2, 9, 2h),
+    log("a.1", 1, 9, 1h),
+    log("a", 0, 9, 0s),
+  ]
+  (copied, uncopied) = (log("a.1", 8, 50, 2h), log("a.1", 8, 50, 90m))
+  (opened, expected) = each(
+    ([removed_log(copied, 1)][..], "a.4.gz a.3"),
+    ([removed_log(uncopied, 1)][..], "a.3"),
+    ([removed_log(uncopied, 50)][..], "a.3"),
+    ([removed_log(uncopied, 50), open_log(1, 0)][..], "a.4.gz a.3 a.2.gz"),
+  )
+  expect passed_names(logs, opened, each(false, true)).join(" ") == expected
+}

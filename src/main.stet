@@ -246,7 +246,8 @@ spec fn is_beyond(pid: Pid, past: Past, second: Look, at: Int) -> Bool {
     reader.pid == pid
       and first.readers[i].pid == pid
       and findings.is_same_process(first.readers[i], reader)
-      and (findings.is_surely_beyond(reader, at) or past.last_saw_beyond(second, reader, at))
+      and (findings.is_surely_beyond(second, reader, at)
+        or past.last_saw_beyond(second, reader, at))
   }
 }
 

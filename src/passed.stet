@@ -1,6 +1,6 @@
 // Decides which generations every reader has passed.
 import ./generations { Generation }
-import ./position { Position }
+import ./position { Position, is_clear_of }
 
 // Returns, for each generation, whether it's passed. Each named reader has either a position, or
 // a list in `recalled` that says which generations it was last seen beyond.
@@ -16,7 +16,9 @@ pub fn find(
   claim every at, is_passed in result {
     if is_passed {
       positions.size + recalled.size > 0
-        and (every each in positions { each is :known(place, _) and at < place.earlier })
+        and (every each in positions {
+          each is :known(place, _) and is_clear_of(place, at, generations[at])
+        })
         and every is_beyond in recalled { is_beyond[at] }
     }
   }
@@ -37,7 +39,7 @@ pub fn find(
         and positions.size + recalled.size > 0
         and (every is_beyond in recalled { is_beyond[at] })
         and every each in positions {
-          each is :known(place, _) and place.is_sure and at < place.earlier
+          each is :known(place, _) and is_clear_of(place, at, generations[at])
         } {
       result[at]
     }
@@ -48,7 +50,12 @@ pub fn find(
   slowest = positions.map(each => count_surely_passed(each)).min() else generations.size
   end = min(slowest, generations.size - 1)
   List.filled_by(generations.size, at => {
-    at < end and generations[at].doubt is none and recalled.all(is_beyond => is_beyond[at])
+    at < end
+      and generations[at].doubt is none
+      and not positions.any(
+        each => each is :known(place, _) and place.may_be_reading(generations[at])
+      )
+      and recalled.all(is_beyond => is_beyond[at])
   })
 }
 

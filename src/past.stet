@@ -3,7 +3,7 @@ import ./findings { is_same_process }
 import ./generations { Generation }
 import ./look { Look, Reader }
 import ./pace { Speed }
-import ./position { Place }
+import ./position { Place, is_clear_of }
 import ./retention { Span }
 
 // The looks are oldest first, and the last is this run's first. Without a history it's the only
@@ -172,7 +172,11 @@ fn still_behind(place: Place, then: [Generation], now: [Generation]) -> List<Boo
 
   behind = then[..place.earlier].filter(each => each.doubt is none)
   stamps = Set.of(behind.map(each => (each.file.id, each.file.size, each.file.modified)))
-  now.map(each => place.is_sure and stamps.has((each.file.id, each.file.size, each.file.modified)))
+  now.map(each => {
+    place.is_sure
+      and not place.may_be_reading(each)
+      and stamps.has((each.file.id, each.file.size, each.file.modified))
+  })
 }
 
 // With a history, a reader that has no log open is beyond a generation if the latest look that
@@ -195,8 +199,8 @@ spec fn Past.is_latest(self, when: Int, reader: Reader) -> Bool {
 }
 
 spec fn was_behind(generation: Generation, place: Place, then: [Generation]) -> Bool {
-  place.is_sure and any at, was in then {
-    at < place.earlier
+  any at, was in then {
+    is_clear_of(place, at, generation)
       and was.doubt is none
       and was.file.id == generation.file.id
       and was.file.size == generation.file.size

@@ -17,6 +17,7 @@ pub data Place {
   is_sure: Bool,
   is_removed: Bool = false,
   holds_compressed: Bool = false,  // the backlog counts a later log that's removed and compressed
+  holds_uncopied: Bool = false,    // it has yet to finish a removed log with no recognized copy
 }
 
 pub table Unknown | reason: Str {
@@ -67,6 +68,11 @@ pub fn locate(history: History, open_logs: [OpenLog]) -> Position {
   // It's noted if one of those is compressed, since the generations don't show that.
   claim if result is :known(place, _) {
     place.holds_compressed == has_later_compressed(place, places_of(history, open_logs))
+  }
+
+  // So it is if a removed log that the reader hasn't finished has no recognized copy.
+  claim if result is :known(place, _) {
+    place.holds_uncopied == has_unfinished_uncopied(places_of(history, open_logs))
   }
 
   // No descriptor is overlooked.
@@ -163,7 +169,18 @@ spec fn is_in_folder(generations: [Generation], place: Place) -> Bool {
 }
 
 spec fn is_same_spot(a: Place, b: Place) -> Bool {
-  Place { ..a, is_sure: b.is_sure, holds_compressed: b.holds_compressed } == b
+  b == Place {
+    ..a,
+    is_sure: b.is_sure,
+    holds_compressed: b.holds_compressed,
+    holds_uncopied: b.holds_uncopied,
+  }
+}
+
+spec fn has_unfinished_uncopied(open: [Place]) -> Bool {
+  any other in open {
+    other.earlier == other.later_from and other.offset != other.file.size
+  }
 }
 
 spec fn has_later_compressed(current: Place, open: [Place]) -> Bool {
@@ -250,6 +267,7 @@ fn position_among(generations: [Generation], places: [Place]) -> Position {
       and place.offset <= place.file.size
       and backlog == bytes_left(generations, place, places)
       and place.holds_compressed == has_later_compressed(place, places)
+      and place.holds_uncopied == has_unfinished_uncopied(places)
   }
 
   // A reader is never put beyond a log that it has open and hasn't finished.
@@ -279,7 +297,8 @@ fn position_among(generations: [Generation], places: [Place]) -> Position {
   is_sure = place.is_sure and places.all(other => other.is_sure or other.offset == other.file.size)
   holds_compressed =
     places.any(other => other.is_removed_after(place) and names.is_compressed(other.file.name))
-  current = Place { ..place, is_sure, holds_compressed }
+  holds_uncopied = places.any(other => other.is_uncopied() and other.offset != other.file.size)
+  current = Place { ..place, is_sure, holds_compressed, holds_uncopied }
   :known(current, backlog_from(generations, current) + removed_bytes_after(current, places))
 }
 
@@ -314,7 +333,25 @@ fn removed_bytes_after(place: Place, places: [Place]) -> Int {
 }
 
 fn Place.is_removed_after(self, place: Place) -> Bool {
-  @is_removed and @earlier == @later_from and @file.id != place.file.id and not @is_before(place)
+  @is_removed and @is_uncopied() and @file.id != place.file.id and not @is_before(place)
+}
+
+// The log has been removed, and no generation is recognized as its compressed copy.
+fn Place.is_uncopied(self) -> Bool { @earlier == @later_from }
+
+// A copy is recognized by its time, which a late write to the original spoils. Then any compressed
+// generation may be the very log that the reader is in.
+pub fn Place.may_be_reading(self, generation: Generation) -> Bool {
+  (@is_uncopied() or @holds_uncopied) and names.is_compressed(generation.file.name)
+}
+
+// The reader was surely beyond the generation at `at`, and that can't be a copy of a removed log
+// that it was in or had yet to finish.
+pub spec fn is_clear_of(place: Place, at: Int, generation: Generation) -> Bool {
+  place.is_sure
+    and at < place.earlier
+    and not (names.is_compressed(generation.file.name)
+      and (place.earlier == place.later_from or place.holds_uncopied))
 }
 
 // The generation that the place's log has become, if it's still in the folder.
