@@ -1,7 +1,10 @@
 // These tests run the real main on folders whose names and times don't tell the same story.
 import sim
-import server/scenarios { run_command }
-import ./machine { line_of, rename, run_briefly, seek, start_reader, with_position_logs, write_log }
+import server/scenarios { CommandResult, run_command }
+import ./machine {
+  close_log, line_of, move_reader, rename, run_briefly, seek, start_reader, with_position_logs,
+  write_log,
+}
 import ./main
 
 // The logs have 100,000 bytes each and are an hour apart. The last was written just now.
@@ -74,5 +77,57 @@ test "nor is one that has been given to an old log" with scenarios {
     by_times = run_command("--interval 1s --trust times --match pos* logs 11")
     expect line_of(by_times, "11").starts_with("11 importer pos.log 20000 430000 ")
     expect by_times.stdout.count("Z  passed\n") == 0
+  })
+}
+
+fn expect_unknown_speed(result: CommandResult) {
+  expect line_of(result, "11")
+    .ends_with("? speed unknown: it left or crossed a file whose place is in doubt")
+  expect result.stdout.ends_with("\nRetention couldn't be checked for 11.\n")
+    and result.exit_code == 3
+}
+
+test "a stray file that a reader seems to cross doesn't count as read" with scenarios {
+  with_position_logs(() => {
+    write_log("error.log", 20_000, 3h)
+    start_reader(11, "pos.log.4", 99_995)
+    options = each("", "--match pos*")
+    result = run_briefly("--keep 4 {options} logs 11", () => move_reader(11, "pos.log.3", 5))
+    expect line_of(result, "11").starts_with("11 importer pos.log.3 5 349995 ")
+    expect line_of(result, "pos.log.4").ends_with("Z passed")
+    if options == "" {
+      expect_unknown_speed(result)
+    } else {
+      expect result.stdout.contains("11 is set to miss 3 generations") and result.exit_code == 1
+    }
+  })
+}
+
+// The reader stands in pos.log.2, and also has an old stray open, which `close_log` closes.
+fn with_stray_open(scene: fn()) {
+  with_position_logs(() => {
+    write_log("trucks.csv", 300, 48h)
+    start_reader(11, "pos.log.2", 20_000)
+    rename("/proc/11/fd/3", "/proc/11/fd/4")
+    rename("/proc/11/fdinfo/3", "/proc/11/fdinfo/4")
+    start_reader(11, "trucks.csv", 10)
+    scene()
+  })
+}
+
+test "nor does the way from one that it had open for a moment" with scenarios {
+  with_stray_open(() => {
+    expect_unknown_speed(run_briefly("--keep 4 logs 11", () => close_log(11)))
+  })
+}
+
+test "if only an earlier run saw that, a later sighting is measured from" with scenarios {
+  with_stray_open(() => {
+    _ = run_command("--interval 1s --keep 4 --history seen logs 11")
+    close_log(11)
+    result = run_command("--interval 1s --keep 4 --history seen logs 11")
+    expect line_of(result, "11")
+      == "11 importer pos.log.2 20000 230000 0 1 s not gaining: it read nothing"
+    expect result.stdout.contains("11 is set to miss 2 generations") and result.exit_code == 1
   })
 }
