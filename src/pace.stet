@@ -1,4 +1,5 @@
 // Compares two looks at a reader, to find how fast it reads and whether it's gaining.
+import ./files { FileId }
 import ./generations { Generation, History }
 import ./look { Reader }
 import ./position { OpenLog, Place }
@@ -38,6 +39,20 @@ pub fn measure(first: History, before: Reader, second: History, after: Reader) -
           - (bytes_before(second.generations, at) + from.offset)
   }
 
+  // Neither look doubted the file that the reader has left, or any with data that it has crossed.
+  claim if result is :measured(_)
+      and before.position is :known(from, _)
+      and after.position is :known(to, _)
+      and to.file.id != from.file.id {
+    is_undoubted(from.file.id, first, second)
+      and second.generations.find_where(each => each.file.id == from.file.id) is some(left)
+      and every at, each in second.generations {
+        if left < at < to.earlier and each.file.size > 0 {
+          is_undoubted(each.file.id, first, second)
+        }
+      }
+  }
+
   :known(from, old_backlog) = before.position else return :unmeasured(:not_seen_twice)
   :known(to, backlog) = after.position else return :unmeasured(:not_seen_twice)
 
@@ -74,6 +89,11 @@ pub fn has_gone_back(first: History, before: Reader, second: History, after: Rea
 
   first.generations[..from.earlier].any(each => each.file.id == to.file.id)
     or (to.is_removed and to.file.modified < from.file.modified)
+}
+
+spec fn is_undoubted(id: FileId, first: History, second: History) -> Bool {
+  (every each in first.generations { each.file.id != id or each.doubt is none })
+    and every each in second.generations { each.file.id != id or each.doubt is none }
 }
 
 spec fn bytes_before(generations: [Generation], end: Int) -> Int {
