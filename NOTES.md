@@ -28,6 +28,7 @@
 11. A process that I pick by name gets the same figures as it would by its number.
 12. Unless I say what to trust, a late write to one old log never makes an unread log passed, outside
     README.md's limits.
+13. A file in doubt that a reader has left or crossed never adds to its speed.
 
 ## Other rules
 ### Picking readers
@@ -115,9 +116,11 @@
   the report says that retention wasn't checked.
 - A reader is gaining if it read something and its backlog shrank over the time that's measured.
 - A speed can't be measured from a sighting if the reader has moved backward since, or if a log ahead of
-  it has been removed, compressed or cut short. With `--history`, the earliest sighting within the
-  window that's left is used. If there's none, the speed is unknown, for the reason that the run's own
-  two looks give. Retention then isn't checked for that reader, and the report says so.
+  it has been removed, compressed or cut short. Nor can it if the reader was then in a file in doubt and
+  has left it, or has since crossed one that has data. Doubt at that sighting or at the second look counts.
+- With `--history`, the earliest sighting within the window that's left is used. If there's none, the
+  speed is unknown, for the reason that the run's own two looks give. Retention then isn't checked for
+  that reader, and the report says so.
 - A compressed generation counts at its size on disk, in backlogs and in warnings. If a reader has no
   warning, and its backlog counts one that's later than its current file, the report says that
   retention couldn't be checked for it, and why. That includes an empty one, one in doubt, and a

@@ -13,6 +13,7 @@ pub table Unmeasured | reason: Str {
   not_seen_twice     | "it wasn't placed at both looks"
   logs_changed       | "a log that it hadn't finished was removed or cut short meanwhile"
   went_back          | "it moved backward"
+  past_doubt         | "it left or crossed a file whose place is in doubt"
 }
 
 pub type Speed = measured(Pace) | unmeasured(Unmeasured)
@@ -45,6 +46,7 @@ pub fn measure(first: History, before: Reader, second: History, after: Reader) -
       and after.position is :known(to, _)
       and to.file.id != from.file.id {
     is_undoubted(from.file.id, first, second)
+      and (from.is_sure or not from.is_removed)
       and second.generations.find_where(each => each.file.id == from.file.id) is some(left)
       and every at, each in second.generations {
         if left < at < to.earlier and each.file.size > 0 {
@@ -72,6 +74,18 @@ pub fn measure(first: History, before: Reader, second: History, after: Reader) -
     position.backlog_from(second.generations, start) - position.backlog_from(second.generations, to)
   if bytes_read < 0 { return :unmeasured(:went_back) }
 
+  // A file in doubt may not be a log at all, and then the way from it or through it wasn't read.
+  if to.file.id != from.file.id {
+    crossed = second.generations[min(start.later_from, to.earlier)..to.earlier]
+    var behind = Set.of(crossed.filter(each => each.file.size > 0).map(each => each.file.id))
+    behind.add(from.file.id)
+    if doubts_any(first, behind)
+        or doubts_any(second, behind)
+        or (from.is_removed and not from.is_sure) {
+      return :unmeasured(:past_doubt)
+    }
+  }
+
   // The clock counts whole microseconds, and the looks are at least a millisecond apart.
   elapsed = Elapsed.of(after.seen_at - before.seen_at) else panic("time passes between looks")
   :measured(Pace { bytes_read, growth: backlog - old_backlog, elapsed })
@@ -98,6 +112,10 @@ spec fn is_undoubted(id: FileId, first: History, second: History) -> Bool {
 
 spec fn bytes_before(generations: [Generation], end: Int) -> Int {
   generations[..end.clamp(0, generations.size)].sum(each => each.file.size)
+}
+
+fn doubts_any(history: History, ids: Set<FileId>) -> Bool {
+  history.generations.any(each => each.doubt is not none and ids.has(each.file.id))
 }
 
 fn has_only_grown(was: [Generation], now: [Generation]) -> Bool {

@@ -1,9 +1,14 @@
 import ./files { LogFile }
 import ./samples { four_logs, log, open_log, removed_log }
 
-// The speed of a reader that has `from` open among the four logs, and 5 s later has `to` open.
-fn speed(from: OpenLog, to: OpenLog, later_logs: [LogFile] = four_logs()) -> Speed {
-  (first, second) = (generations.order(four_logs(), none), generations.order(later_logs, none))
+// The speed of a reader that has `from` open among `first_logs`, and 5 s later has `to` open.
+fn speed(
+  from: OpenLog,
+  to: OpenLog,
+  later_logs: [LogFile] = four_logs(),
+  first_logs: [LogFile] = four_logs(),
+) -> Speed {
+  (first, second) = (generations.order(first_logs, none), generations.order(later_logs, none))
   before = Reader { pid: 1, process: none, position: position.locate(first, [from]), seen_at: 1h }
   after = Reader { ..before, position: position.locate(second, [to]), seen_at: 1h + 5s }
   measure(first, before, second, after)
@@ -45,6 +50,27 @@ test "a speed takes two positions, in order" {
   expect speed(open_log(9, 0), open_log(1, 0)) == :unmeasured(:not_seen_twice)
   expect speed(open_log(1, 0), open_log(9, 0)) == :unmeasured(:not_seen_twice)
   expect speed(open_log(2, 0), open_log(1, 999)) == :unmeasured(:went_back)
+}
+
+test "a file that's in doubt at either look spoils a speed once it's left or crossed" {
+  var renamed = four_logs()
+  renamed[1].name = "kept"
+  (first_logs, later_logs) =
+    each((renamed, renamed), (renamed, four_logs()), (four_logs(), renamed))
+  expect speed(open_log(2, 0), open_log(3, 0), later_logs, first_logs) == :unmeasured(:past_doubt)
+  expect speed(open_log(1, 0), open_log(3, 0), later_logs, first_logs) == :unmeasured(:past_doubt)
+
+  // It's ahead of the reader, is its file now or throughout, or was behind it already.
+  expect speed(open_log(1, 0), open_log(1, 9), later_logs, first_logs) == measured(9, -9)
+  expect speed(open_log(1, 0), open_log(2, 9), later_logs, first_logs) == measured(1009, -1009)
+  expect speed(open_log(2, 0), open_log(2, 9), later_logs, first_logs) == measured(9, -9)
+  expect speed(open_log(3, 0), open_log(4, 1), later_logs, first_logs) == measured(31, -31)
+}
+
+test "an empty one may be crossed, but not left" {
+  logs = four_logs() + [log("lock", 5, 0, 2h)]
+  expect speed(open_log(1, 0), open_log(2, 9), logs, logs) == measured(1009, -1009)
+  expect speed(open_log(5, 0), open_log(2, 9), logs, logs) == :unmeasured(:past_doubt)
 }
 
 fn goes_back(from: OpenLog, to: OpenLog, later_logs: [LogFile] = four_logs()) -> Bool {
