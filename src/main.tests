@@ -2,8 +2,8 @@
 import sim
 import server/scenarios { CommandResult, main_host, run_command, write_file }
 import ./machine {
-  line_of, move_reader, name_after, rename, rotate, run_during, seek, start_process, start_reader,
-  with_large_logs, with_machine, write_log,
+  line_of, move_reader, name_after, rename, rotate, run_briefly, run_during, seek, start_process,
+  start_reader, with_large_logs, with_machine, with_position_logs, write_log,
 }
 
 test "the report lists the generations and each reader's backlog" with scenarios {
@@ -367,6 +367,17 @@ test "touching an old log doesn't hide a warning about another" with scenarios {
     start_reader(11, "a.4", 0)
     result = run_during("logs 11 --interval 1m --keep 3", () => seek(11, 15))
     expect line_of(result, "a.3").ends_with("at risk for 11") and result.exit_code == 1
+  })
+}
+
+test "nor does a late write to the newest rotated log" with scenarios {
+  with_position_logs(() => {
+    (size, age) = each((100_000, 30m), (100_010, 0s), (100_000, 0s))
+    write_log("pos.log.1", Size(size), age)
+    start_reader(11, "pos.log.4", 20_000)
+    result = run_briefly("--keep 4 logs 11", () => seek(11, 20_022))
+    expect result.stdout.contains("11 is set to miss 2 generations. pos.log.1 goes in 3.5 h,")
+    expect result.exit_code == 1
   })
 }
 
