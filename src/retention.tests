@@ -1,4 +1,5 @@
 import ./files { LogFile }
+import ./generations { Trust }
 import ./samples { four_logs, log, start }
 
 fn minutes_left(keep: Keep?, max_age: Span? = none, logs: [LogFile] = four_logs()) -> List<Int>? {
@@ -34,6 +35,42 @@ test "nor is it put off by a write to an older log" {
   (older, newer) = each(("a.2", "a.1"), ("a-2027030107", "a-2027030108"))
   logs = [log(older, 1, 9, 1m), log(newer, 2, 9, 30m), log("a", 3, 9, 0s)]
   expect minutes_left(2, logs: logs)?.last() == 150
+}
+
+type Minutes = Int where -200 <= it <= 200
+type Phase = Int where 0 <= it <= 90
+
+// The folder may have an empty lock file too, or a copy of the newest rotated log. If times are
+// trusted, those would be logs, since the user's pattern picked them.
+test "whenever the newest rotated log is touched, the log before it limits the next rotation" (
+  phase: Phase,
+  touched: Minutes,
+  other_age: Phase,
+  trust: Trust?,
+) {
+  (older, newer, live) = each(
+    ("a.2", "a.1", "a"),
+    ("a-2027030107", "a-2027030108", "a"),
+    ("a-2027030107", "a-2027030108", "a-2027030109"),
+    ("a.2.log", "a.1.log", "a.log"),
+    ("a-0001.log", "a-0002.log", "a-0003.log"),
+  )
+  var logs: List<LogFile> = [
+    log(older, 1, 9, 1m * phase + 1h),
+    log(newer, 2, 9, 1m * touched),
+    log(live, 3, 9, 0s),
+  ]
+  match each(0, 1, 2) {
+    1 if trust != :times => logs.push(log("lock", 4, 0, 1m * other_age - 5m))
+    2 if trust != :times and not newer.ends_with(".log") =>
+      logs.push(log("{newer}.gz", 4, 1, 1m * phase))
+    else => {}
+  }
+
+  // With nothing kept, the newest file goes at the next rotation.
+  schedule = Schedule { period: 1h, keep: 0, max_age: none }
+  left = schedule.time_left(generations.order(logs, trust), start)?.last()
+  expect left is some(next_rotation) and next_rotation <= max(1h - 1m * phase, 0s)
 }
 
 test "a stray file doesn't put off the next rotation" {
