@@ -29,6 +29,7 @@
 12. Unless I say what to trust, a late write to one old log never makes an unread log passed, outside
     README.md's limits.
 13. A file in doubt that a reader has left or crossed never adds to its speed.
+14. Touching the newest rotated log never puts a rotation later than the log before it allows.
 
 ## Other rules
 ### Picking readers
@@ -125,8 +126,12 @@
   warning, and its backlog counts one that's later than its current file, the report says that
   retention couldn't be checked for it, and why. That includes an empty one, one in doubt, and a
   removed one that it has open, but not its own file's copy.
-- The next rotation is taken to be one period after the last write to the newest rotated log. In a
-  series, names say which that is. If no file has the live name, the newest is taken to be live.
+- The next rotation is taken to be the earlier of two times: one period after the last write to the newest
+  rotated log, and two periods after the last write to the one before it, if there is one. A time that's
+  past means now. If no file has the live name, the newest is taken to be live.
+- In a series, names say which those two logs are. The second has an earlier number or date, even if some
+  are missing in between. With no series and no `--trust times`, an empty file that isn't named like the
+  logs doesn't count in finding the second.
 - Every later file counts toward `--keep`, even one in doubt, so strays make a forecast too early.
 - Only generations that exist now are forecast. The file that a reader has open isn't at risk, and nor
   is an empty one. Arriving just as a log is removed counts as too late.

@@ -494,6 +494,40 @@ pub fn History.newest_rotated(self) -> Generation? {
   rotated
 }
 
+// The log that the rotation before the last put aside.
+pub fn History.before_newest_rotated(self) -> Generation? {
+  // In a series, its name is the last of those before the newest rotated log's.
+  claim if @series is not none and @newest_rotated() is some(newest) {
+    if result is some(found) {
+      @generations.has(found) and is_named_before(found, newest) and every each in @generations {
+        not (is_named_before(found, each) and is_named_before(each, newest))
+      }
+    } else {
+      every each in @generations { not is_named_before(each, newest) }
+    }
+  }
+
+  // With no series, an empty file that isn't named like the logs may be a lock file.
+  if @series is none {
+    stem =
+      @generations.last_where(each => each.file.size > 0).map(each => names.stem(each.file.name))
+    logs = @generations.filter(each => {
+      @trust == :times or each.file.size > 0 or names.stem(each.file.name) == stem
+    })
+
+    return logs.get(logs.size - 3)
+  }
+
+  newest = try @newest_rotated()
+  older = @generations.filter(each => {
+    not each.is_live
+      and each.rank is some(rank)
+      and (newest.is_live or (newest.rank is some(own) and rank < own))
+  })
+
+  sorted_by_rank(older).last()
+}
+
 // A removed log's inode is soon given to another file, such as a new live log or a compressed copy.
 // So one that has changed is only the same log if writing and rotating could have made it so.
 pub fn Generation.could_become(self, later: Generation) -> Bool {

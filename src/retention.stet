@@ -72,15 +72,22 @@ pub spec fn micros_allowed(schedule: Schedule, history: History, now: Moment, at
   max(allowed, 0)
 }
 
-// The next rotation is a period after the last write to the newest rotated log, or else is due now.
+// The next rotation is a period after the last write to the newest rotated log, or two after that
+// to the log before it if that's earlier, or else is due now.
 spec fn micros_to_rotation(period: Int, history: History, now: Moment) -> Int {
   rotated = history.newest_rotated() else return 0
   since = now.micros() - rotated.file.modified.micros()
-  max(period - max(since, 0), 0)
+  var next = period - max(since, 0)
+  if history.before_newest_rotated() is some(older) {
+    next = min(next, older.file.modified.micros() + 2 * period - now.micros())
+  }
+
+  max(next, 0)
 }
 
-// The last rotation is taken to be the last write to the newest rotated log. If that log went quiet
-// earlier, removals are forecast too soon, which is the safe side.
+// A log is taken to have been rotated at its last write. If it went quiet earlier, removals are
+// forecast too soon, which is the safe side. A late write would put them off, so two logs are
+// asked.
 fn Schedule.until_rotation(self, history: History, now: Moment) -> Duration {
   claim 0s <= result <= @period
   claim result.micros() <= micros_to_rotation(@period.micros(), history, now)
@@ -89,7 +96,12 @@ fn Schedule.until_rotation(self, history: History, now: Moment) -> Duration {
   }
 
   rotated = history.newest_rotated() else return 0s
-  (rotated.file.modified + @period - now).clamp(0s, @period)
+  var next = rotated.file.modified + @period
+  if history.before_newest_rotated() is some(older) {
+    next = min(next, older.file.modified + @period * 2)
+  }
+
+  (next - now).clamp(0s, @period)
 }
 
 // A generation, by its index, that a reader would reach too late.

@@ -21,8 +21,11 @@ test "the earlier of two limits applies" {
 }
 
 test "a generation goes by its number even if later ones are missing" {
-  expect minutes_left(3, logs: [log("a.3", 1, 9, 150m), log("a.1", 2, 9, 30m), log("a", 3, 9, 0s)])
-    == [30, 150, 210]
+  later = [log("a.1", 2, 9, 30m), log("a", 3, 9, 0s)]
+  expect minutes_left(3, logs: [log("a.3", 1, 9, 90m)] + later) == [30, 150, 210]
+
+  // It's also the log before the newest rotated one, so its time can make the next rotation due.
+  expect minutes_left(3, logs: [log("a.3", 1, 9, 150m)] + later) == [0, 120, 180]
 }
 
 test "the next rotation is never overdue, or over a period away" {
@@ -35,6 +38,13 @@ test "nor is it put off by a write to an older log" {
   (older, newer) = each(("a.2", "a.1"), ("a-2027030107", "a-2027030108"))
   logs = [log(older, 1, 9, 1m), log(newer, 2, 9, 30m), log("a", 3, 9, 0s)]
   expect minutes_left(2, logs: logs)?.last() == 150
+}
+
+test "the earlier of the two newest rotated logs' answers applies" {
+  (older, newer, live) = each(("a.2", "a.1", "a"), ("a.2.log", "a.1.log", "a.log"))
+  (older_age, newer_age, minutes) = each((90m, 10m, 30), (70m, 40m, 20), (130m, 10m, 0))
+  logs = [log(older, 1, 9, older_age), log(newer, 2, 9, newer_age), log(live, 3, each(0, 9), 0s)]
+  expect minutes_left(0, logs: logs)?.last() == minutes
 }
 
 type Minutes = Int where -200 <= it <= 200
