@@ -76,6 +76,20 @@ test "a file that isn't a history is refused by name" with scenarios {
   })
 }
 
+test "a folder is refused by name, and called a folder unless it's in the log folder"
+    with scenarios {
+  with_machine(() => {
+    for file in ["state/.keep", "state/trucks/notes.txt", "logs/old/.keep"] { write_file(file, "") }
+    (options, name) = each(
+      ("--history state", "state"),
+      ("--history state/trucks", "state/trucks"),
+      ("--keep 24 --history state/trucks/ --name importer", "state/trucks"),
+    )
+    expect_refusal(options, each(name, "is a folder"))
+    expect_refusal("--history logs/old", "outside the log folder")
+  })
+}
+
 test "a history that can't be read is refused by name" with scenarios {
   with_machine(() => {
     _ = run_command("--history seen logs 11")
