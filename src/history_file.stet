@@ -41,6 +41,7 @@ pub fn save(file: Path, subject: Subject, looks: [Look], window: Span) {
 // A file that was named by mistake may be a pipe or a huge log, so neither is read whole.
 fn read(file: Path) -> List<u8>? {
   details = try io.stat(file)
+  if details.kind is :folder { fail Unusable { message: "{file.display()} is a folder" } }
   if details.kind is not :file { fail io.error(file, :not_file) }
   start = io.open(file).read_exact(0, memory.signature.size) else []
   if start == memory.signature.bytes { io.read(file) } else { start }
