@@ -1,10 +1,10 @@
 # Notes
 
 ## Open questions
-- What should a `--name` that picks no process do? Its reader may only be restarting, so by rule 4 it's
-  taken to be like a number that no process has: nothing is passed, and the position is unknown.
-- And if some process's name can't be read, as when /proc is mounted with `hidepid=1`? It may be a
-  reader, so rule 4 is taken to win, and nothing is passed by a run with `--name`.
+- Is a reader "in" a removed log that it has open and hasn't finished, if it's placed at an earlier one?
+  That log's copy could be passed unread, so by rule 4 it's taken to be, and no compressed log is passed.
+- If `pos.log.2` is missing, is `pos.log.3` the log before the newest rotated one? It's taken to be, which
+  makes the next rotation due now, and can cause a needless warning.
 
 ## Rules that must always hold
 1. A reader's backlog is the rest of its current file plus every later generation.
@@ -16,7 +16,8 @@
 3. A reader with no log open has an unknown position. It's never shown as caught up, and lets a log be
    passed only if it was last seen beyond that very log, unchanged since.
 4. A log is listed as passed only when every reader that I named was seen beyond it. That goes for
-   `--name` as it does for numbers.
+   `--name` as it does for numbers, so a name that picks nobody, or a process whose name can't be read,
+   lets nothing pass.
 5. If retention will remove a log before a reader gets there at its present speed, I'm warned. With
    `--history`, that's its speed over the window.
 6. Measuring changes no log and disturbs no reader. Nothing changes on disk but the history.
@@ -66,9 +67,10 @@
   one log's: their names differ only in numbers, and only the newest may have none. `--trust names`
   can't order them, so it leaves them in doubt too. Separate logs with such names are taken for one.
 - With no such series and no `--trust times`, every file is also in doubt if the numbers in the names of
-  those with data both rise and fall, in order of time. Several in a name are compared from the left, and
-  a name that runs out first is the lower. A compressor's suffix has none. The newest is left out if it
-  only has numbers that all the others begin with, as `depot7.log` does after `depot7-0001.log`.
+  those with data both rise and fall, in order of time and then of name. Several in a name are compared
+  from the left, and a name that runs out first is the lower. A compressor's suffix has none. The newest
+  is left out if it only has numbers that all the others begin with, as `depot7.log` does after
+  `depot7-0001.log`. Backlogs still follow the times.
 - A file in doubt counts in backlogs, but is never passed. While a reader is in one, or has one open
   that it hasn't finished, nothing is passed.
 

@@ -51,13 +51,16 @@ names, its reader may only be restarting, so its position is unknown and nothing
     4712  importer  pos.log   50000        0        0  caught up
     ?     billing   ?             ?        ?        ?  position unknown: no running process has this name
 
-The logs' names give their order, and logs whose times disagree with it are in doubt. If logs have
-swapped names, use `--trust times`. Any file can then pass for a log, so it's refused without `--match`.
-Give a pattern that leaves out lock files and the like.
+The logs' names give their order, and logs whose times disagree with it are in doubt. So is the one with
+the plain name, such as `pos.log`, if it has data and two others have newer data. Names like
+`pos-0001.log` or `pos.4.log` may count either way, so times order those, and they're all in doubt if
+their numbers then both rise and fall. If logs have swapped names, use `--trust times`. Any file can then
+pass for a log, so it's refused without `--match`. Give a pattern that leaves out lock files and the like.
 
 It exits with 1 for a retention warning, or else with 3 if any of these is so, or else with 0. It
 exits with 2 if it couldn't measure at all.
-- A reader's position or speed is unknown or in doubt. That includes a `--name` that picks nobody.
+- A reader's position or speed is unknown or in doubt. That includes a `--name` that picks nobody, and a
+  reader that has left a file in doubt or crossed one with data, which may not have been a log.
 - A rotated log that would be passed is still being written.
 - `--keep` or `--max-age` is given, and a reader has a compressed generation ahead of it. That counts
   at its size on disk, so the reader may need longer than it seems to.
@@ -80,8 +83,8 @@ mail, unless all is well:
 
 The file is created if it's missing, but its folder has to exist. Keep it outside the log folder, and
 use a separate one for each folder, `--match` and `--trust`. Otherwise it's refused with exit 2, as is
-a file that's damaged or isn't a history. Remove it to start again. The readers' table then looks like
-this:
+a folder, or a file that's damaged or isn't a history. Remove the file to start again. The readers' table
+then looks like this:
 
     PID   NAME      FILE       OFFSET  BACKLOG  BYTES/S    OVER  STATUS
     4711  importer  pos.log.4   60000   390000      100  10 min  gaining 100 bytes/s
@@ -136,9 +139,29 @@ In these cases a log can be listed as passed too soon, or a backlog or a warning
   was removed from the middle of the series, if the reader has several removed logs open, or if a
   compressed log with the same time takes its number. Don't touch rotated logs, and remove the oldest
   first.
+- **A late write that the numbers don't show,** with names like `pos-0001.log` or `pos.4.log`. If only two
+  numbered logs have data, either order looks right, so the later one can be passed unread. So it can if
+  the numbers start again, as hours of the day do, and the write happens to sort them. Name logs like
+  `pos.log.3` or `pos-2027010712.log`, where names give the order.
+- **An abandoned plain name that still looks live.** A reader left on `pos.log` counts as beyond the newer
+  logs while only one of them has data, if `pos.log` is empty, or if a late write leaves fewer than two
+  that are newer. Where names form no series, the last written is taken for live if it has no number of
+  its own. Remove the old file and restart its readers when the writer changes names.
+- **A late write to a removed log that a reader is in.** If its last name was the plain one, or later logs
+  have since been rotated past its number, those that aren't compressed can be passed unread. Make the
+  writer reopen its log before you remove or compress the old one.
+- **Late writes under `--trust times`.** They move a log after unread ones, and two of them can put the live
+  log itself among those that are passed.
+- **Late writes to the rotated logs that time the next rotation.** If both of the newest get one, or the only
+  one does, removals are forecast up to a period too late, and a warning can be missed.
 
-In these cases a log is held back needlessly.
+In these cases a log is held back, or a warning is given, needlessly.
 
+- **Numbers that both rise and fall by themselves,** as in `pos-23.log` and then `pos-00.log` and
+  `pos-01.log`. Every file is in doubt. Use `--trust times`, or put the date in the names.
+- **A reader in a removed log that has no copy.** That can't be told from a copy that isn't recognized, so no
+  compressed log is passed until the reader has moved on.
+- **A missing or quiet log before the newest rotated one.** The next rotation is then forecast too soon.
 - **A new log that's given a removed one's inode.** If it's larger than that one was at a look within the
   window, it may be `still being written` though it isn't. That ends once the look has left the window.
 - **Processes whose names can't be read,** as with `hidepid=1`. Any of them may be a reader, so a run with
@@ -165,6 +188,9 @@ file counts as a log, even one that's in doubt and may be a lock file or the lik
 - The live log comes last, if it has its series' plain name and that isn't a link to a dated or
   numbered one. The others in the series are in order of number or date, whatever their times are.
   With `--trust times`, or with no series, they're in order of time.
+- Unless names are trusted, a file with data isn't surely the live log if two of its series' logs have
+  newer data. It's then in doubt, or isn't taken for live. That it's the first without `--trust`, and the
+  second with `--trust times`, is only tested.
 - Where names give the order, a file that's named otherwise is in doubt. So are two that aren't empty
   and whose names and times disagree, unless names are trusted.
 - Where names give no order and times aren't trusted, at least one of any two files with data is in
@@ -192,21 +218,26 @@ file counts as a log, even one that's in doubt and may be a lock file or the lik
   process, and its position mustn't have been unknown since for any other reason.
 - Nothing is passed while a reader is at a file whose place is in doubt, or has one open that it hasn't
   finished.
+- No compressed log is passed while a reader is in a removed log whose copy wasn't recognized, or has one
+  open that it hasn't finished, or has no log open and was last seen so.
 - The last generation is never passed, and nor is one whose place is in doubt. Nor is one that was
   already rotated at the run's first look, or at another within the window, and has grown since. Any
   other is passed once every reader is surely beyond it.
 
 **Retention**
 - For a reader whose log is in the folder, a speed is the bytes between two sightings over the time
-  between them. It isn't proved that the reader read those bytes. They include any file in between, and
-  the earlier sighting may be in a file that's in doubt, or whose inode has since been reused. So a speed
-  can be wrong, and the warnings and exit codes below go by it (REVIEWS.md, bugs 1 and 3).
+  between them. It isn't proved that the reader read those bytes. It may have skipped some, and the
+  earlier sighting may be in a file whose inode has since been reused (REVIEWS.md, bug 3). So a speed can
+  be wrong, and the warnings and exit codes below go by it.
+- No speed is measured from a file that the reader has left, or across one that has data, if that file was
+  in doubt at either of the two sightings.
 - A speed is measured from the earliest usable sighting within the window, or else from the run's first
   look. A sighting isn't used if it's of another process, if it has been forgotten, or if the reader was
   seen to move backward since.
 - No generation is forecast to last longer than `--keep` or `--max-age` lets it, taking the next
-  rotation to be one period after the last write to the newest rotated log. Where names give the
-  order, they say which log that is.
+  rotation to be one period after the last write to the newest rotated log, or two after the last write
+  to the one before it if that's earlier. Where names give the order, they say which logs those are.
+  Otherwise, finding the one before it is only tested.
 - If a reader's position and speed are known, and at that speed it won't reach a later generation in
   time, the report has a warning that names the reader, and the exit code is 1. That goes by the order
   above and by sizes on disk, and leaves out empty generations.
@@ -232,6 +263,7 @@ The compiler checks that the program changes files in no other way, and it may s
 - That a run by name prints the same report as a run by those numbers, and shares a history with it.
 - Reading numbers and dates from names, telling whether names are alike or compressed, choosing the
   series and its live log, and doubting ties and empty files.
+- Doubting numbers that both rise and fall, and that a late write to one log gets no unread log passed.
 - That a file isn't put in doubt without a reason.
 - Rotations of dated or zero-based names, and ones that also remove the oldest log, even while a
   reader is in it.
@@ -241,7 +273,7 @@ The compiler checks that the program changes files in no other way, and it may s
 - Which looks the history keeps, that they read back as they were, and that no sighting survives a
   reboot.
 - That overlapping runs, kills and power cuts leave the file usable.
-- Telling that the history is in the log folder, damaged or made for something else.
+- Telling that the history is a folder, in the log folder, damaged or made for something else.
 - Naming the log that a reader was last seen in, and how long ago.
 - The report's tables, and the rest of its wording. That includes printing "passed" and "still being
   written" beside the right logs, the line about a compressed generation, and never showing an

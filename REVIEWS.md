@@ -1,5 +1,8 @@
 # Reviews
 
+Bugs 1, 5, 6 and 8 have since been fixed, and so has the late write that put off every forecast removal.
+Bugs 2, 3, 4, 7 and 9 are still open.
+
 ## 2027-01-07, after `--name`
 
 I ran the built program on real processes and files. These gave no wrong answer and no panic: picking
